@@ -1,0 +1,41 @@
+// What's known of a concept: a range for each of four measures. Lower is better on all of them.
+import json { Json }
+
+pub table Measure | label: Str    | unit: Str {
+  temperature     | "Temperature" | "°C"
+  noise           | "Noise"       | "dBA"
+  weight          | "Weight"      | "g"
+  cost            | "Cost"        | "$"
+}
+
+// Amounts are exact, since a tie between two of them can decide whether a concept is beaten.
+pub type Hundredths = Decimal(2)
+pub type Amount = Hundredths where 0 <= it <= 99_999, "must be from 0 to 99,999"
+
+pub data Range is Json { best: Amount, worst: Amount } where best <= worst
+
+pub fn Range.has(self, amount: Amount) -> Bool { @best <= amount <= @worst }
+
+pub fn Range.is_uncertain(self) -> Bool { @best < @worst }
+
+// The width is in hundredths of the measure's unit.
+pub fn Range.width(self) -> Int { @worst.units - @best.units }
+
+pub data Figures is Json { temperature: Range, noise: Range, weight: Range, cost: Range }
+
+pub fn Figures.range(self, measure: Measure) -> Range {
+  match measure {
+    :temperature => @temperature
+    :noise => @noise
+    :weight => @weight
+    :cost => @cost
+  }
+}
+
+// Whether these figures could come of narrowing the wider ones.
+pub spec fn Figures.is_within(self, wider: Figures) -> Bool {
+  every measure: Measure {
+    wider.range(measure).has(@range(measure).best)
+      and wider.range(measure).has(@range(measure).worst)
+  }
+}
