@@ -1,4 +1,6 @@
-// Short ways for tests to write figures.
+// Short ways for tests to write figures and boards.
+import ./board { Board }
+import ./concept { Estimate }
 import ./figures { Amount, Figures, Hundredths, Range }
 
 fn amount(text: Str) -> Amount {
@@ -40,4 +42,14 @@ pub fn SmallFigures.figures(self) -> Figures {
     weight: @weight.range(),
     cost: @cost.range(),
   }
+}
+
+// The concepts are sketches, and are named "A", "B" and so on.
+pub fn board_of(figures: [Str]) -> Board {
+  var board = Board()
+  for index, text in figures {
+    board.add("{Char(u8(65 + index))}", "", Estimate { stage: :sketched, figures: ranges(text) })
+  }
+
+  board
 }
