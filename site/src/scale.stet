@@ -1,0 +1,30 @@
+// Where amounts fall along a bar or an axis.
+import ./rules/board { Board }
+import ./rules/figures { Amount, Measure, Range }
+
+// This percentage is left clear at each end, so that the outermost marks aren't cut off.
+const margin = 5.0
+
+pub data Scale { span: Range, limit: Amount? = none }
+
+// The scale takes in all the ranges, and the limit too.
+pub fn Scale.around(ranges: [Range], limit: Amount?) -> Scale {
+  var ends: List<Amount> = ranges.map(it => it.best) + ranges.map(it => it.worst)
+  if limit is some(most) { ends.push(most) }
+  Scale { span: Range { best: ends.min() else 0, worst: ends.max() else 0 }, limit }
+}
+
+// Every card uses the same scale for a measure, so that their bars can be compared by eye.
+pub fn Scale.across(board: Board, measure: Measure) -> Scale {
+  ranges = board.concepts.map((_, concept) => concept.figures().range(measure))
+  Scale.around(ranges, board.requirements.limit(measure))
+}
+
+pub fn Scale.percent(self, amount: Amount) -> F64 {
+  if not @span.is_uncertain() { return 50.0 }
+  margin + (100.0 - 2.0 * margin) * F64(amount.units - @span.best.units) / F64(@span.width())
+}
+
+expect Scale.around([Range { best: 10, worst: 20 }], 30).percent(20) == 50.0
+expect Scale.around([Range { best: 10, worst: 20 }], none).percent(20) == 95.0
+expect Scale.around([], none).percent(0) == 50.0

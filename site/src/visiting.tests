@@ -1,0 +1,18 @@
+// What the page tests share.
+import json
+import test_tabs { BrowserTab, css, open_tab }
+import ./rules/board { Board }
+
+pub const storage_key = "cooling-funnel"
+
+pub fn open_with(board: Board) -> BrowserTab {
+  tab = open_tab("/")
+  tab.store(:unsent, storage_key, json.encode(board))
+  tab
+}
+
+pub fn names_in(tab: BrowserTab, section: Str) -> List<Text> { tab.texts(css("#{section} .name")) }
+
+pub fn findings(tab: BrowserTab, id: Int) -> List<Text> {
+  tab.texts(css("#concept-{id} .findings li"))
+}

@@ -1,0 +1,54 @@
+// How figures and findings are put into words.
+import ./rules/figures { Amount, Measure, Range }
+import ./rules/standing { Standing }
+
+// Concepts are lettered A to Z, then A2 to Z2, and so on.
+pub fn letter(id: Int) -> Text {
+  initial = Char(u8(Int('A') + id % 26))
+  if id < 26 { "{initial}" } else { "{initial}{id / 26 + 1}" }
+}
+
+pub fn number(measure: Measure, value: Amount) -> Text {
+  has_cents = measure == :cost and value.units % 100 != 0
+  if has_cents { value.text() } else { value.text().without_trailing_zeros() }
+}
+
+fn with_unit(measure: Measure, text: Str) -> Text {
+  if measure == :cost { "{measure.unit}{text}" } else { "{text} {measure.unit}" }
+}
+
+pub fn amount(measure: Measure, value: Amount) -> Text {
+  with_unit(measure, number(measure, value))
+}
+
+pub fn range(measure: Measure, ends: Range) -> Text {
+  if not ends.is_uncertain() { return amount(measure, ends.best) }
+  with_unit(measure, "{number(measure, ends.best)}–{number(measure, ends.worst)}")
+}
+
+pub fn list(items: [Text]) -> Text {
+  last = items.last() else return ""
+  if items.size == 1 { last } else { "{items[..items.size - 1].join(", ")} and {last}" }
+}
+
+pub fn measures(some_measures: [Measure]) -> Text { list(some_measures.map(it => "{it.name}")) }
+
+// The reasons for a concept's verdict, a sentence for each.
+pub fn findings(standing: Standing) -> List<Text> {
+  var sentences = List<Text>()
+  if not standing.missed.is_empty() {
+    sentences.push("Over the limit on {measures(standing.missed)}, even at best.")
+  }
+
+  if standing.beaten_by is some(rival) { sentences.push("Beaten by {rival.name}.") }
+  if standing.verdict().is_in_running and not standing.at_risk.is_empty() {
+    sentences.push("May go over on {measures(standing.at_risk)}.")
+  }
+
+  sentences
+}
+
+expect [0, 25, 26, 53].map(letter) == ["A", "Z", "A2", "B3"]
+expect range(:cost, Range { best: 9.4, worst: 10 }) == "$9.40–10"
+expect range(:noise, Range { best: 40.5, worst: 40.5 }) == "40.5 dBA"
+expect measures([:noise, :weight, :cost]) == "noise, weight and cost"
