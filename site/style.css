@@ -27,8 +27,24 @@ main {
   padding: 1.25rem clamp(0.75rem, 2vw, 2rem) 4rem;
 }
 
-.masthead { display: flex; align-items: center; gap: 0.75rem; }
+.masthead { display: flex; flex-wrap: wrap; align-items: center; gap: 0.75rem; }
 .masthead > svg { flex: none; width: 2.2rem; height: 2.2rem; color: var(--primary-text); }
-.masthead hgroup { flex: 1; gap: 0; }
-.masthead h1 { margin: 0; font-size: clamp(1rem, 3vw, 1.4rem); }
+.masthead hgroup { flex: 1 1 14rem; gap: 0; }
+.masthead h1 { margin: 0; font-size: 1.4rem; }
 .masthead p { margin: 0; }
+.tools { display: flex; gap: 0.25rem; margin-inline-start: auto; }
+
+.panel {
+  display: flex;
+  flex-direction: column;
+  gap: 0.7rem;
+  min-width: 0;
+  padding: 1rem 1.1rem;
+  border: 1px solid var(--border);
+  border-radius: calc(var(--radius) + 0.3rem);
+  background: var(--card);
+}
+
+.panel :is(h2, h3, p) { margin: 0; }
+.panel h2 { display: flex; flex-wrap: wrap; align-items: baseline; gap: 0 0.6rem; font-size: 0.95rem; }
+.panel h2 small { color: var(--muted-foreground); font-size: 0.85rem; font-weight: 400; }

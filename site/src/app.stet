@@ -1,17 +1,65 @@
 import icons { Icon }
+import widgets/shortcuts { Command }
+import widgets/toasts
+import widgets/tooltips
+import ./state
 import ./views/columns { Columns }
+import ./views/limits { Limits }
+
+type Shortcut = undo | redo
+
+const commands = [
+  Command { id: Shortcut.undo, label: "Undo", keys: "mod+z" },
+  Command { id: Shortcut.redo, label: "Redo", keys: "mod+shift+z" },
+]
+
+var listener = shortcuts.Listener()
+
+fn press(key: KeyEvent) {
+  match @listener.press(key, commands) else return {
+    :undo => state.undo()
+    :redo => state.redo()
+  }
+}
 
 view Page() {
-  <main>
-    <header class="masthead">
-      <Icon name={icons.fan}/>
-      <hgroup>
-        <h1>"Cooling Design Funnel"</h1>
-        <p class="muted wide-only">
-          "Drop an idea only when a rival beats it despite the uncertainty in both."
-        </p>
-      </hgroup>
-    </header>
+  <main on.keydown={press(event)}>
+    <Masthead/>
+    <Limits/>
     <Columns/>
+    <toasts.ToastList/>
+    <tooltips.Tooltips/>
   </main>
+}
+
+view Masthead() {
+  <header class="masthead">
+    <Icon name={icons.fan}/>
+    <hgroup>
+      <h1>"Cooling Design Funnel"</h1>
+      <p class="muted wide-only">
+        "Drop an idea only when a rival beats it despite the uncertainty in both."
+      </p>
+    </hgroup>
+    <div class="tools">
+      <button
+        class="ghost icon"
+        aria-label="Undo"
+        data-tip="Undo"
+        disabled={not state.history.can_undo()}
+        on.click={state.undo()}
+      >
+        <Icon name={icons.undo_2}/>
+      </button>
+      <button
+        class="ghost icon"
+        aria-label="Redo"
+        data-tip="Redo"
+        disabled={not state.history.can_redo()}
+        on.click={state.redo()}
+      >
+        <Icon name={icons.redo_2}/>
+      </button>
+    </div>
+  </header>
 }

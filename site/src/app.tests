@@ -1,6 +1,6 @@
 import test_tabs { css, open_tab }
 import ./rules/samples { board_of }
-import ./visiting { findings, names_in, open_with }
+import ./visiting { enter, findings, names_in, open_with }
 
 with test_tabs
 
@@ -32,4 +32,44 @@ test "bars and limits are drawn on one scale" {
   expect tab.attribute(css("#concept-1 dd:nth-child(2) .bar"), "style")
     == "--hue: 7; left: 65%; width: 30%;"
   expect tab.attribute(css("#concept-0 .over-limit"), "style") == "left: 75%;"
+}
+
+test "only a beaten concept can be dropped, and it can be restored" {
+  tab = open_tab("/")
+  expect tab.count(css("button", text: "Drop")) == 1
+  tab.click("Drop Pin fin array")
+  tab.reload()
+  expect names_in(tab, "dropped") == ["Skived copper block", "Pin fin array"]
+  expect findings(tab, 8) == ["Dropped for Twin heat pipes."]
+  tab.click("Restore Skived copper block")
+  expect names_in(tab, "dropped") == ["Pin fin array"]
+  expect findings(tab, 3) == ["Beaten by Twin heat pipes."]
+}
+
+test "a limit can be tightened or cleared, and a mistyped one changes nothing" {
+  tab = open_tab("/")
+  enter(tab, "Weight limit", "107.5")
+  expect findings(tab, 7) == ["Over the limit on weight, even at best."]
+  enter(tab, "Weight limit", each("heavy", "-1", "1.234"))
+  expect tab.value("Weight limit") == "107.5"
+  expect tab.has_text(css(".toast"), "The weight limit must be a number")
+  enter(tab, "Weight limit", "")
+  expect findings(tab, 7).is_empty()
+}
+
+test "Undo and Redo step through the changes" {
+  tab = open_tab("/")
+  tab.click("Drop Pin fin array")
+  tab.click("Undo")
+  expect names_in(tab, "dropped").size == 1 and tab.is_disabled("Undo")
+  tab.press("ctrl+shift+z")
+  expect names_in(tab, "dropped").size == 2 and tab.is_disabled("Redo")
+}
+
+test "Undo can't erase what another tab has done" {
+  (first, second) = (open_tab("/"), open_tab("/"))
+  first.click("Drop Pin fin array")
+  enter(second, "Cost limit", "25")
+  expect first.value("Cost limit") == "25" and first.is_disabled("Undo")
+  expect names_in(second, "dropped").size == 2
 }

@@ -1,12 +1,21 @@
 // The board as this browser has saved it, and what follows from it.
 import storage
+import extra/undo as versions
 import ./example
 import ./rules/board { Board }
 import ./rules/figures { Measure }
 import ./rules/standing
 import ./scale { Scale }
 
-live saved = storage.slot("cooling-funnel", example.laptop(), area: :unsent)
+pub var history = versions.History<Board>.new(max_steps: 200)
+
+// Another tab's change clears the history, or Undo would erase that tab's work.
+live saved = storage.slot(
+  "cooling-funnel",
+  example.laptop(),
+  area: :unsent,
+  on.outside_change: @history.clear(),
+)
 
 pub live current = @saved.value
 pub live standings = standing.standings(@current)
@@ -14,4 +23,23 @@ live scales = Measure.all.map(measure => Scale.across(@current, measure))
 
 pub fn scale_of(measure: Measure) -> Scale { @scales[Int(measure)] }
 
-pub fn change(make_change: pure fn(edit Board)) { @saved.change(make_change) }
+// Saves a change to the board, as one step for Undo.
+pub fn change(make_change: pure fn(edit Board)) {
+  before = @saved.change(it => {
+    unchanged = copy it
+    make_change(edit it)
+    unchanged
+  })
+
+  if before != @current { @history.record(before) }
+}
+
+pub fn undo() {
+  var restored = copy @current
+  if @history.undo(edit restored) { @saved.set(restored) }
+}
+
+pub fn redo() {
+  var restored = copy @current
+  if @history.redo(edit restored) { @saved.set(restored) }
+}

@@ -16,3 +16,8 @@ pub fn names_in(tab: BrowserTab, section: Str) -> List<Text> { tab.texts(css("#{
 pub fn findings(tab: BrowserTab, id: Int) -> List<Text> {
   tab.texts(css("#concept-{id} .findings li"))
 }
+
+pub fn enter(tab: BrowserTab, field: Str, text: Str) {
+  tab.type(field, text)
+  tab.press("enter")
+}

@@ -1,6 +1,9 @@
 // How figures and findings are put into words.
+import ./rules/board { Board }
 import ./rules/figures { Amount, Measure, Range }
 import ./rules/standing { Standing }
+
+pub const amount_rule = "a number from 0 to 99999 with up to two decimals, such as 12.75"
 
 // Concepts are lettered A to Z, then A2 to Z2, and so on.
 pub fn letter(id: Int) -> Text {
@@ -34,8 +37,15 @@ pub fn list(items: [Text]) -> Text {
 pub fn measures(some_measures: [Measure]) -> Text { list(some_measures.map(it => "{it.name}")) }
 
 // The reasons for a concept's verdict, a sentence for each.
-pub fn findings(standing: Standing) -> List<Text> {
+pub fn findings(standing: Standing, board: Board) -> List<Text> {
   var sentences = List<Text>()
+  match standing.concept.status {
+    :dropped(rival) =>
+      return ["Dropped for {board.concepts.get(rival)?.name else panic("no rival")}."]
+    :reopened(rival_name) => sentences.push("Reopened by a change to {rival_name}.")
+    :in_play => {}
+  }
+
   if not standing.missed.is_empty() {
     sentences.push("Over the limit on {measures(standing.missed)}, even at best.")
   }

@@ -12,6 +12,8 @@ pub table Measure | label: Str    | unit: Str {
 pub type Hundredths = Decimal(2)
 pub type Amount = Hundredths where 0 <= it <= 99_999, "must be from 0 to 99,999"
 
+pub fn read_amount(typed: Str) -> Amount? { Amount.of(try Hundredths.read(typed.trim())) }
+
 pub data Range is Json { best: Amount, worst: Amount } where best <= worst
 
 pub fn Range.has(self, amount: Amount) -> Bool { @best <= amount <= @worst }

@@ -1,11 +1,9 @@
 // Short ways for tests to write figures and boards.
 import ./board { Board }
 import ./concept { Estimate }
-import ./figures { Amount, Figures, Hundredths, Range }
+import ./figures { Amount, Figures, Hundredths, Range, read_amount }
 
-fn amount(text: Str) -> Amount {
-  Amount.of(Hundredths.read(text) else panic("not a number")) else panic("not an amount")
-}
+fn amount(text: Str) -> Amount { read_amount(text) else panic("not an amount") }
 
 // Reads "70-80", or "70" for an exact figure.
 pub fn range(text: Str) -> Range {

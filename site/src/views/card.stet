@@ -1,3 +1,5 @@
+import widgets/toasts
+import ../rules/concept { Concept }
 import ../rules/figures { Measure }
 import ../rules/standing { Standing }
 import ../state
@@ -19,10 +21,30 @@ pub view Card(standing: Standing) {
     </dl>
     <footer>
       <ul class="findings">
-        for finding in words.findings(standing) { <li>{finding}</li> }
+        for finding in words.findings(standing, state.current) { <li>{finding}</li> }
       </ul>
+      <Buttons standing={standing}/>
     </footer>
   </article>
+}
+
+view Buttons(standing: Standing) {
+  (id, name) = (standing.concept.id, standing.concept.name)
+
+  if standing.concept.is_dropped() {
+    <button class="small" aria-label="Restore {name}" on.click={state.change(it => it.restore(id))}>
+      "Restore"
+    </button>
+  } else if standing.beaten_by is some(rival) {
+    <button class="small" aria-label="Drop {name}" on.click={reject(standing.concept, rival)}>
+      "Drop"
+    </button>
+  }
+}
+
+fn reject(concept: Concept, rival: Concept) {
+  state.change(it => { it.reject(concept.id, rival.id) })
+  toasts.show("Dropped {concept.name}. It comes back if {rival.name} is revised.")
 }
 
 view Figure(standing: Standing, measure: Measure) {
