@@ -1,14 +1,17 @@
 import icons { Icon }
+import widgets/dialog
 import widgets/shortcuts { Command }
 import widgets/toasts
 import widgets/tooltips
 import ./state
 import ./views/columns { Columns }
+import ./views/editor { Editor }
 import ./views/limits { Limits }
 
-type Shortcut = undo | redo
+type Shortcut = add | undo | redo
 
 const commands = [
+  Command { id: Shortcut.add, label: "Add concept", keys: "n" },
   Command { id: Shortcut.undo, label: "Undo", keys: "mod+z" },
   Command { id: Shortcut.redo, label: "Redo", keys: "mod+shift+z" },
 ]
@@ -17,6 +20,7 @@ var listener = shortcuts.Listener()
 
 fn press(key: KeyEvent) {
   match @listener.press(key, commands) else return {
+    :add => editor.add()
     :undo => state.undo()
     :redo => state.redo()
   }
@@ -27,6 +31,8 @@ view Page() {
     <Masthead/>
     <Limits/>
     <Columns/>
+    <Editor/>
+    <dialog.ConfirmDialog/>
     <toasts.ToastList/>
     <tooltips.Tooltips/>
   </main>
@@ -59,6 +65,9 @@ view Masthead() {
         on.click={state.redo()}
       >
         <Icon name={icons.redo_2}/>
+      </button>
+      <button data-tip="Add concept" data-tip-keys="N" on.click={editor.add()}>
+        <Icon name={icons.plus}/>"Add concept"
       </button>
     </div>
   </header>

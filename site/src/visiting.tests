@@ -21,3 +21,8 @@ pub fn enter(tab: BrowserTab, field: Str, text: Str) {
   tab.type(field, text)
   tab.press("enter")
 }
+
+pub fn type_range(tab: BrowserTab, measure: Str, best: Str, worst: Str) {
+  tab.type("Best {measure}", best)
+  tab.type("Worst {measure}", worst)
+}

@@ -1,9 +1,11 @@
+import icons { Icon }
 import widgets/toasts
 import ../rules/concept { Concept }
 import ../rules/figures { Measure }
 import ../rules/standing { Standing }
 import ../state
 import ../words
+import ./editor
 import ./parts { Named, RangeBar, VerdictBadge }
 
 pub view Card(standing: Standing) {
@@ -40,6 +42,13 @@ view Buttons(standing: Standing) {
       "Drop"
     </button>
   }
+  <button
+    class="small ghost"
+    aria-label="Revise {name}"
+    on.click={editor.revise(standing.concept, standing.concept.estimate.stage)}
+  >
+    <Icon name={icons.pencil}/>"Revise"
+  </button>
 }
 
 fn reject(concept: Concept, rival: Concept) {

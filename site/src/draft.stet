@@ -1,0 +1,98 @@
+// What has been typed in the editor, and what saving it would do.
+import unicode
+import ./rules/board { Board }
+import ./rules/concept { Concept, Estimate, Stage }
+import ./rules/figures { Figures, Measure, Range, read_amount }
+import ./rules/standing { Standing, standing_of, standings }
+import ./words
+
+pub data TypedRange { best: Text = "", worst: Text = "" }
+
+pub fn TypedRange.range(self) -> Range? {
+  (best, worst) = (try read_amount(@best), try read_amount(@worst))
+  if best <= worst { Range { best, worst } } else { none }
+}
+
+pub fn TypedRange.problem(self) -> Text? {
+  if @range() is not none { return none }
+  if @best.is_blank() or @worst.is_blank() {
+    return "Give a best and a worst case. They can be the same."
+  }
+
+  if read_amount(@best) is none or read_amount(@worst) is none {
+    return "Each must be {words.amount_rule}."
+  }
+
+  "Lower is better, so the best case can't be above the worst."
+}
+
+// `original` is the concept as it was when the editor opened. There's a range for each measure.
+pub data Draft {
+  original: Concept? = none,
+  name: Text = "",
+  note: Text = "",
+  stage: Stage = :sketched,
+  ranges: List<TypedRange> = Measure.all.map(_ => TypedRange {}),
+}
+
+pub fn Draft.for_concept(concept: Concept) -> Draft {
+  ranges = Measure.all.map(measure => {
+    range = concept.figures().range(measure)
+    TypedRange {
+      best: words.number(measure, range.best),
+      worst: words.number(measure, range.worst),
+    }
+  })
+
+  Draft {
+    original: concept,
+    name: concept.name,
+    note: concept.note,
+    stage: concept.estimate.stage,
+    ranges,
+  }
+}
+
+pub fn Draft.has_typing(self) -> Bool {
+  untouched = @original.map(Draft.for_concept) else Draft {}
+  self != Draft { ..untouched, stage: @stage }
+}
+
+pub fn Draft.estimate(self) -> Estimate? {
+  [temperature, noise, weight, cost] = @ranges.filter_map(typed => typed.range()) else return none
+  Estimate { stage: @stage, figures: Figures { temperature, noise, weight, cost } }
+}
+
+pub fn Draft.name_problem(self, board: Board) -> Text? {
+  wanted = unicode.name_key(@name)
+  if wanted.is_empty() { return "Give the concept a name." }
+  is_taken = board.concepts.any(
+    (id, other) => id != @original?.id and unicode.name_key(other.name) == wanted
+  )
+  if is_taken { "Another concept has that name." } else { none }
+}
+
+// Another tab may have changed the concept since the editor opened. So this only writes the parts
+// that were edited, and adds the concept again if it has gone.
+pub fn Draft.save_to(self, edit board: Board) {
+  estimate = @estimate() else return
+  (name, note) = (unicode.trim(@name), unicode.trim(@note))
+  if @original is some(original) and board.concepts.has(original.id) {
+    if name != original.name or note != original.note { board.describe(original.id, name, note) }
+    if estimate != original.estimate { board.revise(original.id, estimate) }
+  } else {
+    board.add(name, note, estimate)
+  }
+}
+
+pub data Effect { standing: Standing, is_reopened: Bool }
+
+// Lists the concepts that saving would give a new verdict.
+pub fn Draft.effects(self, board: Board) -> List<Effect> {
+  var after = copy board
+  @save_to(edit after)
+  standings(after).filter_map(now => {
+    was = board.concepts.get(now.concept.id).map(it => standing_of(it, board).verdict())
+    if was == now.verdict() { none } else { Effect { standing: now, is_reopened: was == :dropped } }
+  })
+}

@@ -1,0 +1,32 @@
+.editor { width: min(30rem, 100vw - 1rem); max-width: none; }
+.editor:has(.trail) { width: min(50rem, 100vw - 1rem); }
+form { max-width: none; gap: 0.7rem; }
+h2 { overflow-wrap: anywhere; }
+.about { display: grid; grid-template-columns: minmax(0, 2fr) minmax(8rem, 1fr); align-items: start; gap: 0.7rem; }
+.whole-row { grid-column: 1 / -1; }
+.delete { margin-inline-end: auto; color: var(--destructive); }
+
+.range {
+  display: grid;
+  grid-template-columns: 1fr 4.8rem auto 4.8rem;
+  align-items: center;
+  gap: 0.3rem 0.5rem;
+  padding-top: 0.7rem;
+  border-top: 1px solid var(--border);
+}
+
+.range input { width: 100%; min-width: 0; }
+.measure { display: flex; align-items: center; gap: 0.35rem; font-weight: 500; }
+
+.trail { grid-column: 1 / -1; margin: 0; padding: 0; font-size: 0.75rem; }
+.trail li { display: grid; grid-template-columns: 4rem 1fr 6rem; align-items: center; gap: 0.5rem; margin: 0; }
+.trail li:not(:last-child) { --concept-tone: var(--faded-tone); color: var(--muted-foreground); }
+
+.effects { display: grid; gap: 0.4rem; padding: 0.7rem 0.9rem; border-radius: var(--radius); background: var(--muted); }
+.effects h3 { margin: 0; font-size: 0.85rem; }
+.effects p { display: flex; flex-wrap: wrap; align-items: center; gap: 0.5rem; margin: 0; }
+
+@media (width >= 48rem) {
+  .range:has(.trail) { grid-template-columns: 9rem 4.8rem auto 4.8rem 1fr; }
+  .trail { grid-column: auto; padding-inline-start: 1rem; }
+}

@@ -1,0 +1,177 @@
+// The dialog in which a concept is added or revised.
+import widgets/dialog
+import widgets/toasts
+import ../draft { Draft, TypedRange }
+import ../rules/concept { Concept, Stage }
+import ../rules/figures { Measure }
+import ../scale { Scale }
+import ../state
+import ../words
+import ./parts { MeasureIcon, Named, RangeBar, VerdictBadge }
+
+var open_draft: Draft? = none
+
+pub fn add() { @open_draft = Draft {} }
+
+pub fn revise(concept: Concept, stage: Stage) {
+  @open_draft = Draft { ..Draft.for_concept(concept), stage }
+}
+
+action close_with_care() {
+  skip if running
+
+  has_typing = @open_draft?.has_typing() else false
+  if not has_typing
+      or await dialog.confirm(
+        "Discard what you've typed?",
+        accept: "Discard",
+        decline: "Keep editing",
+      ) {
+    @open_draft = none
+  }
+}
+
+fn delete(concept: Concept) {
+  state.change(it => it.delete(concept.id))
+  toasts.show("Deleted {concept.name}. Undo brings it back.")
+  @open_draft = none
+}
+
+pub view Editor() {
+  if @open_draft is some(typed) {
+    <dialog.Dialog class="editor" aria-labelledby="editor-title" on.close={close_with_care()}>
+      <Form typed={edit typed}/>
+    </dialog.Dialog>
+  }
+}
+
+view Form(edit typed: Draft) {
+  var shows_problems = false
+  live name_problem = @typed.name_problem(state.current)
+
+  fn save() {
+    @shows_problems = true
+    if @name_problem is not none { return Window.focus("name") }
+    if @typed.ranges.find_where(it => it.range() is none) is some(at) {
+      return Window.focus("best-{Measure.all[at].name}")
+    }
+
+    finished = copy @typed
+    state.change(it => finished.save_to(edit it))
+    @open_draft = none
+  }
+
+  <form on.submit={save()}>
+    <h2 id="editor-title">
+      if @typed.original is some(original) { "Revise {original.name}" } else { "Add a concept" }
+    </h2>
+    <div class="about">
+      <label>
+        "Name"
+        <input id="name" aria-label="Name" autocomplete="off" value={edit @typed.name}/>
+        if @shows_problems and @name_problem is some(problem) {
+          <small class="danger" role="alert">{problem}</small>
+        }
+      </label>
+      <label>
+        "Stage"
+        <select value={edit @typed.stage}>
+          for stage in Stage.all { <option value={stage.name}>{stage.label}</option> }
+        </select>
+      </label>
+      <label class="whole-row">"Note" <input autocomplete="off" value={edit @typed.note}/></label>
+    </div>
+    for at, measure in Measure.all key measure {
+      <RangeFields
+        measure={measure}
+        ends={edit @typed.ranges[at]}
+        original={@typed.original}
+        shows_problem={@shows_problems}
+      />
+    }
+    <Effects typed={@typed}/>
+    <footer>
+      if @typed.original is some(original) {
+        <button type="button" class="ghost delete" on.click={delete(original)}>"Delete"</button>
+      }
+      <button type="button" on.click={@open_draft = none}>"Cancel"</button>
+      <button class="primary">"Save"</button>
+    </footer>
+  </form>
+}
+
+view RangeFields(measure: Measure, edit ends: TypedRange, original: Concept?, shows_problem: Bool) {
+  <div class="range" id="range-{measure.name}" role="group" aria-label={measure.label}>
+    <span class="measure">
+      <MeasureIcon measure={measure}/>{measure.label}<small class="muted">{measure.unit}</small>
+    </span>
+    <input
+      id="best-{measure.name}"
+      aria-label="Best {measure.name}"
+      placeholder="Best"
+      inputmode="decimal"
+      autocomplete="off"
+      value={edit @ends.best}
+    />
+    <span class="muted">"to"</span>
+    <input
+      aria-label="Worst {measure.name}"
+      placeholder="Worst"
+      inputmode="decimal"
+      autocomplete="off"
+      value={edit @ends.worst}
+    />
+    if original is some(concept) {
+      <Trail concept={concept} measure={measure} ends={@ends}/>
+    }
+    if shows_problem and @ends.problem() is some(problem) {
+      <small class="danger whole-row" role="alert">{problem}</small>
+    }
+  </div>
+}
+
+// Each range that a figure has had, oldest first, and then the one that's being typed.
+view Trail(concept: Concept, measure: Measure, ends: TypedRange) {
+  live steps = {
+    var all = (concept.earlier + [concept.estimate]).map(
+      it => ("{it.stage.label}", it.figures.range(measure))
+    )
+    if ends.range() is some(range) and range != concept.figures().range(measure) {
+      all.push(("New", range))
+    }
+
+    all
+  }
+
+  live axis = Scale.around(@steps.map(it => it.1), state.current.requirements.limit(measure))
+
+  <ol class="trail">
+    for at, (label, range) in @steps key at {
+      <li>
+        <span>"{label} "</span>
+        <RangeBar id={concept.id} range={range} scale={@axis}/>
+        <span>{words.range(measure, range)}</span>
+      </li>
+    }
+  </ol>
+}
+
+view Effects(typed: Draft) {
+  live effects = typed.effects(state.current)
+
+  <section class="effects" aria-live="polite">
+    <h3>"If you save this"</h3>
+    if typed.estimate() is none {
+      <p class="muted">"Give four ranges, each from low to high, to see what changes."</p>
+    } else if @effects.is_empty() {
+      <p class="muted">"No verdict changes."</p>
+    }
+    for effect in @effects key effect.standing.concept.id {
+      <p>
+        <Named concept={effect.standing.concept}/>
+        if effect.is_reopened { <span class="badge">"Reopened"</span> }
+        <VerdictBadge verdict={effect.standing.verdict()}/>
+      </p>
+    }
+  </section>
+}

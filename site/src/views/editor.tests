@@ -1,0 +1,110 @@
+import test_tabs { css, open_tab, role }
+import ../visiting { findings, names_in, type_range }
+
+with test_tabs
+
+test "a new concept is judged as soon as it's added" {
+  tab = open_tab("/")
+  tab.press("n")
+  tab.type("Name", " Foam ")
+  type_range(tab, "temperature", "70", "83")
+  type_range(tab, "noise", "25", "30")
+  type_range(tab, "weight", "58", "58")
+  type_range(tab, "cost", "14.5", "14.99")
+  tab.click("Save")
+  expect tab.texts(css("#concept-9 .figure")) == ["70–83 °C", "25–30 dBA", "58 g", "$14.50–14.99"]
+  expect findings(tab, 6) == ["Beaten by Foam."]
+}
+
+test "revising a rival reopens each rejection, as the editor said it would" {
+  tab = open_tab("/")
+  tab.click("Drop Pin fin array")
+  tab.click("Revise Twin heat pipes")
+  type_range(tab, "weight", "92", "105")
+  expect tab.texts(css(".effects :is(.name, .badge)")) == [
+    "Skived copper block",
+    "Reopened",
+    "Beaten",
+    "Pin fin array",
+    "Reopened",
+    "Ready to prototype",
+  ]
+  expect tab.texts(css("#range-weight li"))
+    == ["Sketched 80–105 g", "Simulated 88–97 g", "Measured 92–94 g", "New 92–105 g"]
+  tab.click("Save")
+  expect names_in(tab, "dropped").is_empty()
+  expect findings(tab, 8) == ["Reopened by a change to Twin heat pipes."]
+  expect findings(tab, 3)
+    == ["Reopened by a change to Twin heat pipes.", "Beaten by Twin heat pipes."]
+  tab.click("Undo")
+  expect names_in(tab, "dropped").size == 2
+}
+
+test "renaming a rival reopens nothing, but deleting it does" {
+  tab = open_tab("/")
+  tab.click("Revise Twin heat pipes")
+  tab.type("Name", "Pipes")
+  tab.click("Save")
+  expect findings(tab, 3) == ["Dropped for Pipes."]
+  tab.click("Revise Pipes")
+  tab.click("Delete")
+  expect findings(tab, 3) == ["Reopened by a change to Pipes.", "May go over on noise and weight."]
+}
+
+test "a form with mistakes says what each is, and saves nothing" {
+  tab = open_tab("/")
+  tab.click("Add concept")
+  tab.type("Name", "piezo JETS")
+  type_range(tab, "temperature", "90", "80")
+  type_range(tab, "noise", "30", "")
+  type_range(tab, "weight", "-5", "60")
+  type_range(tab, "cost", "5", "6")
+  tab.click("Save")
+  expect tab.texts(css("form [role=alert]")) == [
+    "Another concept has that name.",
+    "Lower is better, so the best case can't be above the worst.",
+    "Give a best and a worst case. They can be the same.",
+    "Each must be a number from 0 to 99999 with up to two decimals, such as 12.75.",
+  ]
+  tab.type("Name", "Foam")
+  tab.click("Save")
+  expect tab.is_focused("Best temperature")
+  tab.click("Cancel")
+  expect tab.is_disabled("Undo")
+}
+
+test "Escape asks before it throws away typing" {
+  tab = open_tab("/")
+  tab.click("Add concept")
+  tab.type("Name", "Foam")
+  tab.press("escape")
+  tab.click("Keep editing")
+  expect tab.value("Name") == "Foam"
+  tab.press("escape")
+  tab.click("Discard")
+  tab.click("Add concept")
+  expect tab.value("Name") == ""
+  tab.press("escape")
+  expect tab.count(role(:dialog)) == 0
+}
+
+test "saving a note doesn't undo another tab's revision" {
+  (first, second) = (open_tab("/"), open_tab("/"))
+  first.click("Revise Piezo jets")
+  first.type("Note", "Ask the supplier.")
+  second.click("Revise Piezo jets")
+  type_range(second, "cost", "15", "16")
+  second.click("Save")
+  first.click("Save")
+  expect findings(second, 6) == ["May go over on temperature."]
+  expect second.is_visible("Ask the supplier.")
+}
+
+test "saving a concept that another tab has deleted adds it again" {
+  (first, second) = (open_tab("/"), open_tab("/"))
+  first.click("Revise Louvered fins")
+  second.click("Revise Louvered fins")
+  second.click("Delete")
+  first.click("Save")
+  expect names_in(second, "sketched") == ["Loop heat pipe", "Piezo jets", "Louvered fins"]
+}
