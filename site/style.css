@@ -48,3 +48,8 @@ main {
 .panel :is(h2, h3, p) { margin: 0; }
 .panel h2 { display: flex; flex-wrap: wrap; align-items: baseline; gap: 0 0.6rem; font-size: 0.95rem; }
 .panel h2 small { color: var(--muted-foreground); font-size: 0.85rem; font-weight: 400; }
+
+/* A card draws its own frame, so its row is bare, with the handle in the card's corner. */
+.sortable-row { position: relative; padding: 0; border: 0; background: none; }
+.sortable-handle { position: absolute; inset: 0.65rem 0.25rem auto auto; }
+.sortable-row .concept > header { padding-right: 1.4rem; }
