@@ -3,7 +3,7 @@ import unicode
 import ./rules/board { Board }
 import ./rules/concept { Concept, Estimate, Stage }
 import ./rules/figures { Figures, Measure, Range, read_amount }
-import ./rules/standing { Standing, standing_of, standings }
+import ./rules/standing { Standing, standings }
 import ./words
 
 pub data TypedRange { best: Text = "", worst: Text = "" }
@@ -89,10 +89,11 @@ pub data Effect { standing: Standing, is_reopened: Bool }
 
 // Lists the concepts that saving would give a new verdict.
 pub fn Draft.effects(self, board: Board) -> List<Effect> {
+  before = Map.of(standings(board), it => (it.concept.id, it.verdict()))
   var after = copy board
   @save_to(edit after)
   standings(after).filter_map(now => {
-    was = board.concepts.get(now.concept.id).map(it => standing_of(it, board).verdict())
+    was = before.get(now.concept.id)
     if was == now.verdict() { none } else { Effect { standing: now, is_reopened: was == :dropped } }
   })
 }

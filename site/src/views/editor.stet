@@ -82,6 +82,7 @@ view Form(edit typed: Draft) {
       <label class="whole-row">"Note" <input autocomplete="off" value={edit @typed.note}/></label>
     </div>
     for at, measure in Measure.all key measure {
+      // allow(old-index): There is one range for each measure, and they never move.
       <RangeFields
         measure={measure}
         ends={edit @typed.ranges[at]}
