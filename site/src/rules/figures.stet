@@ -16,6 +16,8 @@ pub fn read_amount(typed: Str) -> Amount? { Amount.of(try Hundredths.read(typed.
 
 pub data Range is Json { best: Amount, worst: Amount } where best <= worst
 
+pub fn Range.exactly(amount: Amount) -> Range { Range { best: amount, worst: amount } }
+
 pub fn Range.has(self, amount: Amount) -> Bool { @best <= amount <= @worst }
 
 pub fn Range.is_uncertain(self) -> Bool { @best < @worst }
@@ -31,6 +33,24 @@ pub fn Figures.range(self, measure: Measure) -> Range {
     :noise => @noise
     :weight => @weight
     :cost => @cost
+  }
+}
+
+pub fn Figures.at_best(self) -> Figures {
+  Figures {
+    temperature: Range.exactly(@temperature.best),
+    noise: Range.exactly(@noise.best),
+    weight: Range.exactly(@weight.best),
+    cost: Range.exactly(@cost.best),
+  }
+}
+
+pub fn Figures.at_worst(self) -> Figures {
+  Figures {
+    temperature: Range.exactly(@temperature.worst),
+    noise: Range.exactly(@noise.worst),
+    weight: Range.exactly(@weight.worst),
+    cost: Range.exactly(@cost.worst),
   }
 }
 
