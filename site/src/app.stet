@@ -1,12 +1,15 @@
 import icons { Icon }
 import widgets/dialog
 import widgets/shortcuts { Command }
+import widgets/tabs
 import widgets/toasts
 import widgets/tooltips
 import ./state
 import ./views/columns { Columns }
 import ./views/editor { Editor }
 import ./views/limits { Limits }
+import ./views/matchups { Matchups }
+import ./views/navigation { Tab }
 
 type Shortcut = add | undo | redo
 
@@ -30,7 +33,21 @@ view Page() {
   <main on.keydown={press(event)}>
     <Masthead/>
     <Limits/>
-    <Columns/>
+    <tabs.Tabs
+      id="views"
+      aria-label="Views"
+      items={Tab.all}
+      selected={navigation.tab}
+      on.select={navigation.show(value)}
+    >
+      view label(tab) { {tab.label} }
+    </tabs.Tabs>
+    <tabs.Panel id="views">
+      match navigation.tab {
+        :board => <Columns/>
+        :contests => <Matchups/>
+      }
+    </tabs.Panel>
     <Editor/>
     <dialog.ConfirmDialog/>
     <toasts.ToastList/>

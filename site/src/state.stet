@@ -3,6 +3,7 @@ import storage
 import extra/undo as versions
 import ./example
 import ./rules/board { Board }
+import ./rules/contests
 import ./rules/figures { Measure }
 import ./rules/standing
 import ./scale { Scale }
@@ -19,6 +20,8 @@ live saved = storage.slot(
 
 pub live current = @saved.value
 pub live standings = standing.standings(@current)
+pub live running = @standings.filter(it => it.verdict().is_in_running).map(it => it.concept)
+pub live pairings = contests.pair_up(@running)
 live scales = Measure.all.map(measure => Scale.across(@current, measure))
 
 pub fn scale_of(measure: Measure) -> Scale { @scales[Int(measure)] }

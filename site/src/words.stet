@@ -1,5 +1,6 @@
 // How figures and findings are put into words.
 import ./rules/board { Board }
+import ./rules/contests { Contest }
 import ./rules/figures { Amount, Measure, Range }
 import ./rules/standing { Standing }
 
@@ -56,6 +57,12 @@ pub fn findings(standing: Standing, board: Board) -> List<Text> {
   }
 
   sentences
+}
+
+pub fn why_open(contest: Contest) -> Text {
+  others = contest.open.filter(measure => measure != contest.key_measure)
+  rest = if others.is_empty() { "" } else { ", and also by {measures(others)}" }
+  "Kept open by the {contest.key_measure.name} of {contest.key_concept().name}{rest}."
 }
 
 expect [0, 25, 26, 53].map(letter) == ["A", "Z", "A2", "B3"]

@@ -35,4 +35,5 @@ dl {
 
 dd { margin: 0; }
 .figure { text-align: end; font-variant-numeric: tabular-nums; }
-.findings { flex: 1; margin: 0; padding: 0; list-style: none; font-size: 0.85rem; overflow-wrap: anywhere; }
+ul, li { margin: 0; padding: 0; list-style: none; }
+.findings { flex: 1; font-size: 0.85rem; overflow-wrap: anywhere; }

@@ -6,6 +6,7 @@ import ../rules/standing { Standing }
 import ../state
 import ../words
 import ./editor
+import ./navigation
 import ./parts { Named, RangeBar, VerdictBadge }
 
 pub view Card(standing: Standing) {
@@ -22,12 +23,23 @@ pub view Card(standing: Standing) {
       for measure in Measure.all { <Figure standing={standing} measure={measure}/> }
     </dl>
     <footer>
-      <ul class="findings">
-        for finding in words.findings(standing, state.current) { <li>{finding}</li> }
-      </ul>
+      <div class="findings">
+        <ul>
+          for finding in words.findings(standing, state.current) { <li>{finding}</li> }
+        </ul>
+        if verdict.is_in_running { <ContestsLink concept={concept}/> }
+      </div>
       <Buttons standing={standing}/>
     </footer>
   </article>
+}
+
+view ContestsLink(concept: Concept) {
+  count = state.pairings.contests.count(contest => contest.involves(concept.id))
+
+  <button class="link" on.click={navigation.show_contests(concept.id)}>
+    if count == 0 { "No open contests" } else { {count.with_noun("open contest", "open contests")} }
+  </button>
 }
 
 view Buttons(standing: Standing) {
