@@ -34,6 +34,8 @@ main {
 .masthead p { margin: 0; }
 .tools { display: flex; gap: 0.25rem; margin-inline-start: auto; }
 
+.overview { display: grid; grid-template-columns: repeat(auto-fit, minmax(min(32rem, 100%), 1fr)); gap: 1rem; }
+
 .panel {
   display: flex;
   flex-direction: column;

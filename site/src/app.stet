@@ -10,6 +10,7 @@ import ./views/editor { Editor }
 import ./views/limits { Limits }
 import ./views/matchups { Matchups }
 import ./views/navigation { Tab }
+import ./views/next_test { NextTest }
 
 type Shortcut = add | undo | redo
 
@@ -32,7 +33,10 @@ fn press(key: KeyEvent) {
 view Page() {
   <main on.keydown={press(event)}>
     <Masthead/>
-    <Limits/>
+    <div class="overview">
+      <Limits/>
+      <NextTest/>
+    </div>
     <tabs.Tabs
       id="views"
       aria-label="Views"

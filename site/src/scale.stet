@@ -2,10 +2,8 @@
 import ./rules/board { Board }
 import ./rules/figures { Amount, Measure, Range }
 
-// This percentage is left clear at each end, so that the outermost marks aren't cut off.
-const margin = 5.0
-
-pub data Scale { span: Range, limit: Amount? = none }
+// `margin` is the percentage that's left clear at each end, so that no mark is cut off.
+pub data Scale { span: Range, limit: Amount? = none, margin: F64 = 5.0 }
 
 // The scale takes in all the ranges, and the limit too.
 pub fn Scale.around(ranges: [Range], limit: Amount?) -> Scale {
@@ -22,7 +20,7 @@ pub fn Scale.across(board: Board, measure: Measure) -> Scale {
 
 pub fn Scale.percent(self, amount: Amount) -> F64 {
   if not @span.is_uncertain() { return 50.0 }
-  margin + (100.0 - 2.0 * margin) * F64(amount.units - @span.best.units) / F64(@span.width())
+  @margin + (100.0 - 2.0 * @margin) * F64(amount.units - @span.best.units) / F64(@span.width())
 }
 
 expect Scale.around([Range { best: 10, worst: 20 }], 30).percent(20) == 50.0

@@ -2,6 +2,7 @@
 import storage
 import extra/undo as versions
 import ./example
+import ./rules/advice
 import ./rules/board { Board }
 import ./rules/contests
 import ./rules/figures { Measure }
@@ -22,6 +23,7 @@ pub live current = @saved.value
 pub live standings = standing.standings(@current)
 pub live running = @standings.filter(it => it.verdict().is_in_running).map(it => it.concept)
 pub live pairings = contests.pair_up(@running)
+pub live trials = advice.rank_trials(@running, @pairings.contests, @current.requirements)
 live scales = Measure.all.map(measure => Scale.across(@current, measure))
 
 pub fn scale_of(measure: Measure) -> Scale { @scales[Int(measure)] }

@@ -1,7 +1,8 @@
 // How figures and findings are put into words.
+import ./rules/advice { Outcome, Trial }
 import ./rules/board { Board }
 import ./rules/contests { Contest }
-import ./rules/figures { Amount, Measure, Range }
+import ./rules/figures { Amount, Hundredths, Measure, Range }
 import ./rules/standing { Standing }
 
 pub const amount_rule = "a number from 0 to 99999 with up to two decimals, such as 12.75"
@@ -65,6 +66,51 @@ pub fn why_open(contest: Contest) -> Text {
   "Kept open by the {contest.key_measure.name} of {contest.key_concept().name}{rest}."
 }
 
+pub fn why_test(trial: Trial) -> Text {
+  contests = trial.contests.with_noun("contest", "contests")
+  stake = if trial.contests > 0 { "keeps {contests} open" } else { "straddles the limit" }
+  worth = if trial.payoff() > 0 {
+    "On average, this test rules out {Hundredths.units(trial.payoff())} concepts."
+  } else {
+    "This test alone is unlikely to rule anything out."
+  }
+
+  "Its range of {range(trial.measure, trial.range())} {stake}. {worth}"
+}
+
+pub fn outcome(measure: Measure, possible: Outcome) -> Text {
+  (from, up_to) = (amount(measure, possible.results.best), amount(measure, possible.results.worst))
+  match possible.consequence {
+    :beats(rival) => "At {up_to} or less, it beats {rival.name}"
+    :loses_to(rival) => "At {from} or more, it loses to {rival.name}"
+    :misses => "At {from} or more, it's over the limit"
+  }
+}
+
+// No outcome is certain or impossible, so rounding mustn't make one look so.
+pub fn chance(percent: Int) -> Text {
+  if percent == 0 { "<1%" } else if percent == 100 { ">99%" } else { "{percent}%" }
+}
+
+// What to do once there's no test to recommend.
+pub fn conclusion(standings: [Standing]) -> Text {
+  if standings.is_empty() {
+    return "Add a few concepts, and the best test to run will show here."
+  }
+
+  ready = standings.filter(it => it.verdict() == :ready).map(it => it.concept.name)
+  unmeasured = standings.filter(it => it.verdict() == :contender).map(it => it.concept.name)
+  if ready.is_empty() and unmeasured.is_empty() {
+    return "No concept can meet the requirements. Relax one, or sketch a new idea."
+  }
+
+  var text = "No result within these ranges would rule anything out."
+  if not ready.is_empty() { text.add(" Ready to prototype: {list(ready)}.") }
+  if not unmeasured.is_empty() { text.add(" Still to be measured: {list(unmeasured)}.") }
+  text
+}
+
+expect [0, 1, 99, 100].map(chance) == ["<1%", "1%", "99%", ">99%"]
 expect [0, 25, 26, 53].map(letter) == ["A", "Z", "A2", "B3"]
 expect range(:cost, Range { best: 9.4, worst: 10 }) == "$9.40–10"
 expect range(:noise, Range { best: 40.5, worst: 40.5 }) == "40.5 dBA"

@@ -38,7 +38,9 @@ pub fn Figures.range(self, measure: Measure) -> Range {
 
 // The figures as they'd be if a test found one of them exactly.
 pub fn Figures.with_result(self, measure: Measure, amount: Amount) -> Figures {
-  claim every m: Measure { result.range(m) == if m == measure { Range.exactly(amount) } else { @range(m) } }
+  claim every m: Measure {
+    result.range(m) == if m == measure { Range.exactly(amount) } else { @range(m) }
+  }
 
   found = Range.exactly(amount)
   match measure {

@@ -5,11 +5,14 @@ import ./figures { Amount, Figures, Hundredths, Measure, Range }
 
 const smallest_step: Hundredths = 0.01
 
-spec fn is_in(amount: Amount, results: Range?) -> Bool { results is some(range) and range.has(amount) }
+spec fn is_in(amount: Amount, results: Range?) -> Bool {
+  results is some(range) and range.has(amount)
+}
 
 pub fn winning_results(tested: Figures, measure: Measure, rival: Figures) -> Range? {
   claim every found: Amount {
-    is_in(found, result) == (tested.range(measure).has(found) and beats(tested.with_result(measure, found), rival))
+    is_in(found, result)
+      == (tested.range(measure).has(found) and beats(tested.with_result(measure, found), rival))
   }
 
   range = tested.range(measure)
@@ -23,7 +26,8 @@ pub fn winning_results(tested: Figures, measure: Measure, rival: Figures) -> Ran
 
 pub fn losing_results(tested: Figures, measure: Measure, rival: Figures) -> Range? {
   claim every found: Amount {
-    is_in(found, result) == (tested.range(measure).has(found) and beats(rival, tested.with_result(measure, found)))
+    is_in(found, result)
+      == (tested.range(measure).has(found) and beats(rival, tested.with_result(measure, found)))
   }
 
   range = tested.range(measure)
@@ -34,9 +38,14 @@ pub fn losing_results(tested: Figures, measure: Measure, rival: Figures) -> Rang
 }
 
 pub fn missing_results(range: Range, limit: Amount?) -> Range? {
-  claim every found: Amount { is_in(found, result) == (range.has(found) and limit is some(most) and found > most) }
+  claim every found: Amount {
+    is_in(found, result) == (range.has(found) and limit is some(most) and found > most)
+  }
 
   allowed = try limit
   if range.worst <= allowed { return none }
-  Range { best: if range.best > allowed { range.best } else { allowed + smallest_step }, worst: range.worst }
+  Range {
+    best: if range.best > allowed { range.best } else { allowed + smallest_step },
+    worst: range.worst,
+  }
 }

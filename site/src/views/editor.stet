@@ -17,6 +17,11 @@ pub fn revise(concept: Concept, stage: Stage) {
   @open_draft = Draft { ..Draft.for_concept(concept), stage }
 }
 
+pub fn enter_result(concept: Concept, measure: Measure) {
+  @open_draft = Draft.for_concept(concept)
+  Window.focus("best-{measure.name}")
+}
+
 action close_with_care() {
   skip if running
 

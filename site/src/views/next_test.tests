@@ -1,0 +1,56 @@
+import test_tabs { BrowserTab, css, open_tab }
+import ../rules/samples { board_of }
+import ../visiting { enter, findings, open_with, type_range }
+
+with test_tabs
+
+fn advice_on(tab: BrowserTab) -> List<Text> {
+  tab.texts(css("#next-test :is(.title, .reason, .outcome, .chance, .conclusion)"))
+}
+
+test "the best test is shown with its odds, and the others can be paged through" {
+  tab = open_tab("/")
+  expect advice_on(tab) == [
+    "Measure the temperature of Vapor chamber",
+    "Its range of 74–79 °C keeps 2 contests open. On average, this test rules out 1.00 concepts.",
+    "At 77 °C or less, it beats Dual blowers",
+    "60%",
+    // At 76 °C, the two would tie on all four measures.
+    "At 75.99 °C or less, it beats Loop heat pipe",
+    "40%",
+  ]
+  tab.click("Next best test")
+  expect advice_on(tab)[0] == "Simulate the temperature of Louvered fins"
+  expect advice_on(tab)[2..] == ["At 82 °C or more, it loses to Twin heat pipes", "73%"]
+  tab.click("Next best test")
+  expect advice_on(tab)[2..] == ["At $18.01 or more, it's over the limit", "67%"]
+}
+
+test "a result does what was promised, and the advice goes back to the best test" {
+  tab = open_tab("/")
+  tab.click("Next best test")
+  tab.click("Enter the result")
+  expect tab.is_focused("Best temperature")
+  type_range(tab, "temperature", "82", "82")
+  tab.click("Save")
+  expect findings(tab, 4) == ["Beaten by Twin heat pipes."]
+  expect advice_on(tab)[0] == "Measure the temperature of Vapor chamber"
+}
+
+test "a test is still recommended when no one result would decide anything" {
+  tab = open_with(board_of(["70-80 30-40 50 5", "70-80 30-40 50 5"]))
+  expect advice_on(tab) == [
+    "Simulate the temperature of A",
+    "Its range of 70–80 °C keeps 1 contest open. This test alone is unlikely to rule anything out.",
+  ]
+}
+
+test "with nothing left to test, the page says what to do" {
+  tab = open_with(board_of(["70 40 50 5", "80 30 50 5"]))
+  tab.click("Revise A")
+  tab.type("Stage", "Measured")
+  tab.click("Save")
+  expect advice_on(tab)[0].ends_with("Ready to prototype: A. Still to be measured: B.")
+  enter(tab, "Cost limit", "4")
+  expect advice_on(tab)[0].starts_with("No concept can meet the requirements.")
+}
