@@ -35,6 +35,7 @@ main {
 .tools { display: flex; gap: 0.25rem; margin-inline-start: auto; }
 
 .overview { display: grid; grid-template-columns: repeat(auto-fit, minmax(min(32rem, 100%), 1fr)); gap: 1rem; }
+.overview > .stack { display: flex; flex-direction: column; }
 
 .panel {
   display: flex;

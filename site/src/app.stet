@@ -7,6 +7,7 @@ import widgets/tooltips
 import ./state
 import ./views/columns { Columns }
 import ./views/editor { Editor }
+import ./views/funnel { Funnel }
 import ./views/limits { Limits }
 import ./views/matchups { Matchups }
 import ./views/navigation { Tab }
@@ -34,7 +35,7 @@ view Page() {
   <main on.keydown={press(event)}>
     <Masthead/>
     <div class="overview">
-      <Limits/>
+      <div class="stack"><Funnel/><Limits/></div>
       <NextTest/>
     </div>
     <tabs.Tabs
