@@ -1,6 +1,7 @@
 // The test that's recommended, with what each of its results would mean.
 import icons { Icon }
 import ../rules/advice { Outcome, Trial }
+import ../rules/figures { Amount, Hundredths }
 import ../scale { Scale }
 import ../state
 import ../words
@@ -63,9 +64,7 @@ view Recommendation(trial: Trial) {
     </span>
   </h3>
   <p class="muted reason">{words.why_test(trial)}</p>
-  <ul>
-    for at, outcome in trial.outcomes key at { <Result trial={trial} outcome={outcome}/> }
-  </ul>
+  <WhatIf trial={trial} key={(concept.id, trial.measure, trial.range())}/>
   <footer>
     <small class="muted">
       "The odds assume an exact result, equally likely anywhere in the range."
@@ -76,10 +75,44 @@ view Recommendation(trial: Trial) {
   </footer>
 }
 
-view Result(trial: Trial, outcome: Outcome) {
+// A slider for trying out a result. It lights up what would follow, and changes nothing.
+view WhatIf(trial: Trial) {
+  var above_best = trial.range().width() / 2
+
+  range = trial.range()
+  supposed: Amount = Hundredths.units(range.best.units + @above_best)
+  left = state.running.size - trial.outcomes.count(it => it.results.has(supposed))
+
+  <div class="what-if">
+    <ul>
+      for at, outcome in trial.outcomes key at {
+        <Result trial={trial} outcome={outcome} is_lit={outcome.results.has(supposed)}/>
+      }
+    </ul>
+    <p class="supposing">
+      "What if it's "
+      <b>{words.amount(trial.measure, supposed)}</b>
+      "? That leaves {left} in the running."
+    </p>
+    <div class="slider">
+      <input
+        type="range"
+        aria-label="Try a result"
+        aria-valuetext={words.amount(trial.measure, supposed)}
+        min="0"
+        max={range.width()}
+        value={edit @above_best}
+      />
+      <small>{words.amount(trial.measure, range.best)}</small>
+      <small>{words.amount(trial.measure, range.worst)}</small>
+    </div>
+  </div>
+}
+
+view Result(trial: Trial, outcome: Outcome, is_lit: Bool) {
   ruled_out = if outcome.consequence is :beats(rival) { rival.id } else { trial.concept.id }
 
-  <li>
+  <li class.lit={is_lit}>
     <span class="outcome">{words.outcome(trial.measure, outcome)}</span>
     <RangeBar
       id={ruled_out}

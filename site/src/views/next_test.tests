@@ -54,3 +54,14 @@ test "with nothing left to test, the page says what to do" {
   enter(tab, "Cost limit", "4")
   expect advice_on(tab)[0].starts_with("No concept can meet the requirements.")
 }
+
+test "trying a result shows what would follow, and saves nothing" {
+  tab = open_tab("/")
+  expect tab.texts(css(".lit .outcome")) == ["At 77 °C or less, it beats Dual blowers"]
+  tab.type("Try a result", "199")
+  expect tab.texts(css(".supposing")) == ["What if it's 75.99 °C? That leaves 4 in the running."]
+  tab.type("Try a result", "301")
+  expect tab.count(css(".lit")) == 0 and tab.is_disabled("Undo")
+  tab.click("Next best test")
+  expect tab.texts(css(".supposing")) == ["What if it's 84.5 °C? That leaves 5 in the running."]
+}
