@@ -12,6 +12,7 @@ import ./views/limits { Limits }
 import ./views/matchups { Matchups }
 import ./views/navigation { Tab }
 import ./views/next_test { NextTest }
+import ./views/range_map { RangeMap }
 
 type Shortcut = add | undo | redo
 
@@ -51,6 +52,7 @@ view Page() {
       match navigation.tab {
         :board => <Columns/>
         :contests => <Matchups/>
+        :map => <RangeMap/>
       }
     </tabs.Panel>
     <Editor/>

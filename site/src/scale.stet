@@ -1,6 +1,6 @@
 // Where amounts fall along a bar or an axis.
 import ./rules/board { Board }
-import ./rules/figures { Amount, Measure, Range }
+import ./rules/figures { Amount, Hundredths, Measure, Range }
 
 // `margin` is the percentage that's left clear at each end, so that no mark is cut off.
 pub data Scale { span: Range, limit: Amount? = none, margin: F64 = 5.0 }
@@ -23,6 +23,31 @@ pub fn Scale.percent(self, amount: Amount) -> F64 {
   @margin + (100.0 - 2.0 * @margin) * F64(amount.units - @span.best.units) / F64(@span.width())
 }
 
+// Up to eight round amounts to label an axis with.
+pub fn Scale.ticks(self) -> List<Amount> {
+  step = round_step(@span.width().ceil_div(7))
+  var ticks = List<Amount>()
+  for multiple in @span.best.units.ceil_div(step)..=@span.worst.units / step {
+    ticks.push(Hundredths.units(multiple * step))
+  }
+
+  ticks
+}
+
+// The first of 1, 2, 5, 10, 20, 50 and so on that's large enough.
+fn round_step(least: Int) -> Int {
+  var power = 1
+  loop {
+    if [power, 2 * power, 5 * power].first_where(step => step >= least) is some(step) {
+      return step
+    }
+
+    power *= 10
+  }
+}
+
+expect Scale { span: Range { best: 74, worst: 96 } }.ticks() == [75, 80, 85, 90, 95]
+expect Scale { span: Range.exactly(3.21) }.ticks() == [3.21]
 expect Scale.around([Range { best: 10, worst: 20 }], 30).percent(20) == 50.0
 expect Scale.around([Range { best: 10, worst: 20 }], none).percent(20) == 95.0
 expect Scale.around([], none).percent(0) == 50.0

@@ -4,6 +4,7 @@ import ../state
 pub table Tab | label: Str {
   board       | "Board"
   contests    | "Contests"
+  map         | "Map"
 }
 
 pub var tab = Tab.board
