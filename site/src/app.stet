@@ -5,6 +5,7 @@ import widgets/tabs
 import widgets/toasts
 import widgets/tooltips
 import ./state
+import ./views/board_menu { BoardMenu, ExampleNotice }
 import ./views/columns { Columns }
 import ./views/editor { Editor }
 import ./views/funnel { Funnel }
@@ -35,6 +36,7 @@ fn press(key: KeyEvent) {
 view Page() {
   <main on.keydown={press(event)}>
     <Masthead/>
+    <ExampleNotice/>
     <div class="overview">
       <div class="stack"><Funnel/><Limits/></div>
       <NextTest/>
@@ -90,6 +92,7 @@ view Masthead() {
       >
         <Icon name={icons.redo_2}/>
       </button>
+      <BoardMenu/>
       <button data-tip="Add concept" data-tip-keys="N" on.click={editor.add()}>
         <Icon name={icons.plus}/>"Add concept"
       </button>

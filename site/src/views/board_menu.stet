@@ -1,0 +1,77 @@
+// Whole boards: saving one to a file, opening one, and starting again.
+import browser
+import icons { Icon }
+import json
+import uploads
+import widgets/dialog
+import widgets/menus
+import widgets/toasts
+import ../example
+import ../rules/board { Board }
+import ../state
+
+live is_example = state.current == example.laptop()
+
+fn offer_to_replace(next: Board) {
+  has_work = not (@is_example or state.current.concepts.is_empty())
+  detail = "Undo can bring this one back, but only until the page is reloaded."
+  if has_work
+      and not await dialog.confirm("Replace this board?", detail: detail, accept: "Replace") {
+    return
+  }
+
+  state.change(it => it = copy next)
+}
+
+action start_from(next: Board) {
+  skip if running
+
+  await offer_to_replace(next)
+}
+
+action open_file(file: File) {
+  skip if running
+
+  text = await Files.read_text(file) else ""
+  match json.try_decode<Board>(text) {
+    some(opened) => await offer_to_replace(opened)
+    none => toasts.show("That file isn't a valid board, so nothing was changed.", kind: :error)
+  }
+}
+
+fn download() {
+  Files.download(File([json.encode(state.current)], "cooling-funnel.json"))
+}
+
+pub view BoardMenu() {
+  <uploads.FileButton
+    class="ghost icon"
+    aria-label="Open a board"
+    data-tip="Open a board"
+    accept=".json"
+    multiple={false}
+    on.files={for file in value { open_file(file) }}
+  >
+    <Icon name={icons.folder_open}/>
+  </uploads.FileButton>
+  <menus.Menu class="ghost icon" aria-label="More">
+    view label() { <Icon name={icons.ellipsis}/> }
+    <menus.MenuItem on.click={download()}>"Download this board"</menus.MenuItem>
+    <menus.MenuItem on.click={start_from(Board())}>"Start an empty board"</menus.MenuItem>
+    <menus.MenuItem on.click={start_from(example.laptop())}>"Load the example"</menus.MenuItem>
+  </menus.Menu>
+}
+
+pub view ExampleNotice() {
+  if state.is_unreadable {
+    <p class="alert warning" role="alert">
+      "The board that was saved in this browser couldn't be read."
+    </p>
+  }
+  if @is_example {
+    <p class="example-notice muted">
+      "This is an example with made-up figures. Try anything on it, or "
+      <button class="link" on.click={start_from(Board())}>"start your own"</button> "."
+    </p>
+  }
+}

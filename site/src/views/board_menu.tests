@@ -1,0 +1,56 @@
+import test_tabs { BrowserTab, css, open_tab }
+import ../visiting { findings, storage_key }
+
+with test_tabs
+
+fn choose_file(tab: BrowserTab, content: [u8]) {
+  tab.add_file("board.json", "application/json", content)
+  tab.type(css("input[type=file]"), "board.json")
+}
+
+test "a downloaded board opens in another browser" {
+  tab = open_tab("/")
+  tab.click("Drop Pin fin array")
+  tab.click("More")
+  tab.click("Download this board")
+  other = open_tab("/", browser: "colleague")
+  choose_file(other, tab.downloads()[0].body)
+  expect findings(other, 8) == ["Dropped for Twin heat pipes."]
+}
+
+test "a file that isn't a board changes nothing" {
+  tab = open_tab("/")
+  choose_file(tab, each("", `{}`, "name,cost").bytes)
+  expect tab.has_text(css(".toast"), "isn't a valid board") and tab.is_disabled("Undo")
+}
+
+test "work is only replaced after asking, and Undo brings it back" {
+  tab = open_tab("/")
+  tab.click("Restore Skived copper block")
+  for (answer, left) in [("Cancel", 9), ("Replace", 0)] {
+    tab.click("More")
+    tab.click("Start an empty board")
+    tab.click(answer)
+    expect tab.count(css(".concept")) == left
+  }
+
+  tab.click("Undo")
+  expect findings(tab, 3) == ["Beaten by Twin heat pipes."]
+}
+
+test "each view of an empty board says so" {
+  tab = open_tab("/")
+  tab.click("start your own")
+  expect tab.is_visible("Add a concept to sketch a new idea.")
+  expect tab.is_visible("Add a few concepts, and the best test to run will show here.")
+  tab.click("Contests")
+  expect tab.is_visible("There are no open contests here.")
+  tab.click("Map")
+  expect tab.is_visible("There are no concepts to plot yet.")
+}
+
+test "a saved board that can't be read is reported" {
+  tab = open_tab("/")
+  tab.store(:unsent, storage_key, "damaged")
+  expect tab.is_visible("The board that was saved in this browser couldn't be read.")
+}
