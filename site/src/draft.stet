@@ -77,12 +77,33 @@ pub fn Draft.name_problem(self, board: Board) -> Text? {
 pub fn Draft.save_to(self, edit board: Board) {
   estimate = @estimate() else return
   (name, note) = (unicode.trim(@name), unicode.trim(@note))
-  if @original is some(original) and board.concepts.has(original.id) {
-    if name != original.name or note != original.note { board.describe(original.id, name, note) }
-    if estimate != original.estimate { board.revise(original.id, estimate) }
+  if @original is some(was) and find_again(was, board) is some(now) {
+    board.describe(was.id, merge(was.name, "{name}", now.name), merge(was.note, "{note}", now.note))
+    board.revise(was.id, merge_estimates(was.estimate, estimate, now.estimate))
   } else {
     board.add(name, note, estimate)
   }
+}
+
+// If the whole board has been replaced, the id may now belong to a different concept.
+fn find_again(was: Concept, board: Board) -> Concept? {
+  now = try board.concepts.get(was.id)
+  if now.name == was.name or now.estimate == was.estimate { now } else { none }
+}
+
+fn merge<T: Equal + Copy>(was: T, typed: T, now: T) -> T {
+  if typed == was { now } else { typed }
+}
+
+fn merge_estimates(was: Estimate, typed: Estimate, now: Estimate) -> Estimate {
+  figures = Figures {
+    temperature: merge(was.figures.temperature, typed.figures.temperature, now.figures.temperature),
+    noise: merge(was.figures.noise, typed.figures.noise, now.figures.noise),
+    weight: merge(was.figures.weight, typed.figures.weight, now.figures.weight),
+    cost: merge(was.figures.cost, typed.figures.cost, now.figures.cost),
+  }
+
+  Estimate { stage: merge(was.stage, typed.stage, now.stage), figures }
 }
 
 pub data Effect { standing: Standing, is_reopened: Bool }

@@ -108,3 +108,14 @@ test "saving a concept that another tab has deleted adds it again" {
   first.click("Save")
   expect names_in(second, "sketched") == ["Loop heat pipe", "Piezo jets", "Louvered fins"]
 }
+
+test "two tabs can revise different figures of one concept at once" {
+  (first, second) = (open_tab("/"), open_tab("/"))
+  first.click("Revise Piezo jets")
+  second.click("Revise Piezo jets")
+  type_range(first, "noise", "31", "32")
+  type_range(second, "cost", "15", "16")
+  second.click("Save")
+  first.click("Save")
+  expect second.texts(css("#concept-6 .figure")) == ["83–92 °C", "31–32 dBA", "58–78 g", "$15–16"]
+}
