@@ -73,3 +73,19 @@ test "Undo can't erase what another tab has done" {
   expect first.value("Cost limit") == "25" and first.is_disabled("Undo")
   expect names_in(second, "dropped").size == 2
 }
+
+test "every view fits a phone, even with a very long name" {
+  var board = board_of(["70-80 30 50 5", "75-99999 40 60 6", "60 50 50 5"])
+  board.describe(0, "Heatsink".repeat(12), "")
+  tab = open_with(board)
+  tab.resize(360, 800)
+  for title in ["Board", "Contests", "Map"] {
+    tab.click(title)
+    expect not tab.overflows_horizontally(css("html"))
+  }
+}
+
+test "the page survives being used at random" {
+  set_time_limit(120s)
+  open_tab("/").run_random_steps(120)
+}

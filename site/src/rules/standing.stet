@@ -47,7 +47,8 @@ pub fn standing_of(concept: Concept, board: Board) -> Standing {
   claim (result.beaten_by is not none) == is_beaten
   claim if result.beaten_by is some(rival) { beats(rival.figures(), concept.figures()) }
   claim if result.verdict() == :beaten { is_beaten }
-  claim if result.verdict() == :misses { misses_one }
+  claim (result.verdict() == :misses) == (misses_one and not concept.is_dropped())
+  claim (result.verdict() == :dropped) == concept.is_dropped()
   claim result.verdict().is_in_running == not (is_beaten or misses_one or concept.is_dropped())
   claim (result.verdict() == :ready)
     == (result.verdict().is_in_running and meets_all and concept.estimate.stage == :measured)

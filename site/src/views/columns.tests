@@ -23,3 +23,10 @@ test "cards keep the order that they're put in, which reopens nothing" {
   expect names_in(tab, "measured") == ["Dual blowers", "Pin fin array", "Twin heat pipes"]
   expect names_in(tab, "dropped") == ["Skived copper block"]
 }
+
+test "a card can be dragged with the mouse" {
+  tab = open_tab("/")
+  tab.resize(1400, 1400)
+  tab.drag(css("#concept-1 h3"), css("#concept-7 h3"))
+  expect tab.value("Name") == "Vapor chamber" and tab.value("Stage") == "measured"
+}
