@@ -1,5 +1,6 @@
 import test_tabs { css, open_tab }
-import ../visiting { enter }
+import ../rules/samples { board_of }
+import ../visiting { enter, open_with }
 
 with test_tabs
 
@@ -45,4 +46,13 @@ test "all the contests show again if the chosen concept falls out of the running
   tab.click(css("#concept-4 .link"))
   enter(tab, "Noise limit", "39.5")
   expect tab.value("Contests of") == "" and tab.count(css(".matchup")) == 5
+}
+
+test "a contest's two ranges are drawn on one scale" {
+  tab = open_with(board_of(["10-50 30 50 5", "40-100 31 50 5"]))
+  tab.click("Contests")
+  expect tab.attribute(css(".key .track:first-of-type .bar"), "style")
+    == "--hue: 230; left: 5%; width: 40%;"
+  expect tab.attribute(css(".key .track:last-of-type .bar"), "style")
+    == "--hue: 7; left: 35%; width: 60%;"
 }

@@ -65,3 +65,8 @@ test "trying a result shows what would follow, and saves nothing" {
   tab.click("Next best test")
   expect tab.texts(css(".supposing")) == ["What if it's 84.5 °C? That leaves 5 in the running."]
 }
+
+test "an outcome's bar covers the results that lead to it" {
+  tab = open_with(board_of(["70-90 31 50 5", "85 30 50 5"]))
+  expect tab.attribute(css("#next-test .bar"), "style") == "--hue: 230; left: 75%; width: 25%;"
+}

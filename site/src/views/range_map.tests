@@ -10,10 +10,12 @@ fn place_of(tab: BrowserTab, region: Str) -> Text {
 test "a concept's box spans its ranges on the chosen axes" with test_tabs {
   var board = board_of(["10-30 20-50 1 7-9", "60-100 50-65 1 0-1"])
   board.set_limit(:cost, 8)
+  board.set_limit(:temperature, 70)
   tab = open_with(board)
   tab.click("Map")
   expect place_of(tab, "A: 10–30 °C, $7–9") == "bottom: 5%, height: 20%, left: 75%, width: 20%"
   expect tab.attribute(css(".x-limit"), "style") == "left: 85%;"
+  expect tab.attribute(css(".y-limit"), "style") == "bottom: 65%;"
   expect tab.texts(css(".x-tick span")) == ["$0", "$2", "$4", "$6", "$8"]
 
   tab.type("Up", "Noise")
