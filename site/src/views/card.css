@@ -19,14 +19,15 @@
   box-shadow: none;
 }
 
-header, footer { display: flex; align-items: center; gap: 0.4rem; }
-header { flex-wrap: wrap; justify-content: space-between; }
+header, footer { display: flex; flex-wrap: wrap; align-items: center; gap: 0.4rem; }
+header { justify-content: space-between; }
+footer { justify-content: end; }
 h3 { display: flex; margin: 0; font-size: 1rem; }
 .note { margin: 0; font-size: 0.85rem; overflow-wrap: anywhere; }
 
 dl {
   display: grid;
-  grid-template-columns: auto 1fr 6.6rem;
+  grid-template-columns: auto 1fr 6rem;
   align-items: center;
   gap: 0.25rem 0.6rem;
   margin: 0;
@@ -36,4 +37,4 @@ dl {
 dd { margin: 0; }
 .figure { text-align: end; font-variant-numeric: tabular-nums; }
 ul, li { margin: 0; padding: 0; list-style: none; }
-.findings { flex: 1; font-size: 0.85rem; overflow-wrap: anywhere; }
+.findings { flex: 1 1 12rem; font-size: 0.85rem; overflow-wrap: anywhere; }
