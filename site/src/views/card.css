@@ -19,7 +19,7 @@
   box-shadow: none;
 }
 
-header, footer { display: flex; flex-wrap: wrap; align-items: center; gap: 0.4rem; }
+header, footer, .buttons { display: flex; flex-wrap: wrap; align-items: center; gap: 0.4rem; }
 header { justify-content: space-between; }
 footer { justify-content: end; }
 h3 { display: flex; margin: 0; font-size: 1rem; }

@@ -29,7 +29,7 @@ pub view Card(standing: Standing) {
         </ul>
         if verdict.is_in_running { <ContestsLink concept={concept}/> }
       </div>
-      <Buttons standing={standing}/>
+      <div class="buttons"><Buttons standing={standing}/></div>
     </footer>
   </article>
 }
