@@ -19,8 +19,25 @@ pub type Board {
   }
   claim every id, concept in @concepts { concept.id == id and 0 <= id < @next_id }
   claim @next_id >= 0
+  // This covers any method that's added later, too.
+  claim every method {
+    no_rejection_outlives_a_revision((old self).concepts, @concepts)
+  }
 
 pub Board is Json
+
+// The harm would be for an idea to stay dropped on figures that someone has since changed.
+pub spec fn no_rejection_outlives_a_revision(
+  before: Map<Int, Concept>,
+  after: Map<Int, Concept>,
+) -> Bool {
+  every id, now in after {
+    if now.status is :dropped(rival) {
+      before.get(id)?.estimate == now.estimate
+        and before.get(rival)?.estimate == after.get(rival)?.estimate
+    }
+  }
+}
 
 pub fn Board.new() -> Board {
   Board { concepts: Map(), requirements: Requirements {}, order: [], next_id: 0 }
@@ -28,7 +45,7 @@ pub fn Board.new() -> Board {
 
 pub fn Board.add(edit self, name: Str, note: Str, estimate: Estimate) -> ignorable Int {
   claim @concepts.get(result) == Concept { id: result, name, note, estimate }
-  claim every id, concept in old @concepts { @concepts.get(id) == concept }
+  claim not (old @concepts).has(result) and others_are_untouched(old self, self, result)
 
   id = @next_id
   @concepts[id] = Concept { id, name, note, estimate }
@@ -47,6 +64,8 @@ pub fn Board.reject(edit self, id: Int, rival_id: Int) -> ignorable Bool {
       == if result and other == id { Concept { ..was, status: :dropped(rival_id) } } else { was }
   }
 
+  claim if result { others_are_untouched(old self, self, id) } else { identical(self, old self) }
+
   rival = @concepts.get(rival_id)?.figures() else return false
   edit concept = @concepts.get(id) else return false
   if not beats(rival, concept.figures()) { return false }
@@ -58,10 +77,9 @@ pub fn Board.reject(edit self, id: Int, rival_id: Int) -> ignorable Bool {
 pub fn Board.revise(edit self, id: Int, estimate: Estimate) {
   claim if (old @concepts).get(id) is some(was) and was.estimate != estimate {
     @concepts.get(id) is some(now)
-      and now.estimate == estimate
-      and now.status == :in_play
+      and now == Concept { ..was, estimate, earlier: now.earlier, status: :in_play }
       and now.earlier == was.earlier + [was.estimate]
-      and are_reopened(old @concepts, @concepts, was)
+      and are_reopened(old self, self, was)
   } else {
     identical(self, old self)
   }
@@ -75,21 +93,36 @@ pub fn Board.revise(edit self, id: Int, estimate: Estimate) {
 
 pub fn Board.delete(edit self, id: Int) {
   claim not @concepts.has(id)
-  claim if (old @concepts).get(id) is some(was) { are_reopened(old @concepts, @concepts, was) }
+  claim if (old @concepts).get(id) is some(was) {
+    are_reopened(old self, self, was)
+  } else {
+    identical(self, old self)
+  }
 
   concept = @concepts.swap_remove(id) else return
   reopen_rejections(edit @concepts, concept)
 }
 
 // Each concept that was dropped for this rival is back, and the rest are as they were.
-spec fn are_reopened(before: Map<Int, Concept>, after: Map<Int, Concept>, rival: Concept) -> Bool {
-  every id, was in before {
-    if was.status == :dropped(rival.id) {
-      after.get(id) == Concept { ..was, status: :reopened(rival.name) }
+pub spec fn are_reopened(before: Board, after: Board, rival: Concept) -> Bool {
+  has_same_settings(before, after) and every id: Int {
+    if before.concepts.get(id) is some(was) and was.status == :dropped(rival.id) {
+      after.concepts.get(id) == Concept { ..was, status: :reopened(rival.name) }
     } else {
-      id == rival.id or after.get(id) == was
+      id == rival.id or after.concepts.get(id) == before.concepts.get(id)
     }
   }
+}
+
+// Apart from this concept, nothing has been added, removed or changed.
+pub spec fn others_are_untouched(before: Board, after: Board, id: Int) -> Bool {
+  has_same_settings(before, after) and every other: Int {
+    other == id or after.concepts.get(other) == before.concepts.get(other)
+  }
+}
+
+spec fn has_same_settings(before: Board, after: Board) -> Bool {
+  after.requirements == before.requirements and after.order == before.order
 }
 
 fn reopen_rejections(edit concepts: Map<Int, Concept>, rival: Concept) {
@@ -99,10 +132,16 @@ fn reopen_rejections(edit concepts: Map<Int, Concept>, rival: Concept) {
 }
 
 pub fn Board.restore(edit self, id: Int) {
+  claim @concepts.get(id) == (old @concepts).get(id).map(was => Concept { ..was, status: :in_play })
+  claim others_are_untouched(old self, self, id)
+
   if edit @concepts.get(id) is some(concept) { concept.status = :in_play }
 }
 
 pub fn Board.describe(edit self, id: Int, name: Str, note: Str) {
+  claim @concepts.get(id) == (old @concepts).get(id).map(was => Concept { ..was, name, note })
+  claim others_are_untouched(old self, self, id)
+
   if edit @concepts.get(id) is some(concept) {
     concept.name = name
     concept.note = note
@@ -110,10 +149,20 @@ pub fn Board.describe(edit self, id: Int, name: Str, note: Str) {
 }
 
 pub fn Board.set_limit(edit self, measure: Measure, limit: Amount?) {
+  claim every m: Measure {
+    @requirements.limit(m) == if m == measure { limit } else { (old @requirements).limit(m) }
+  }
+
+  claim identical(self, Board { ..old self, requirements: @requirements })
+
   @requirements.set(measure, limit)
 }
 
-pub fn Board.arrange(edit self, ids: [Int]) { @order = ids }
+pub fn Board.arrange(edit self, ids: [Int]) {
+  claim identical(self, Board { ..old self, order: ids })
+
+  @order = ids
+}
 
 // Lists the concepts as they were last arranged, and then any that have been added since.
 pub fn Board.in_order(self) -> List<Concept> {
