@@ -22,7 +22,7 @@ live saved = storage.slot(
 pub live current = @saved.value
 pub live is_unreadable = @saved.is_unreadable
 pub live standings = standing.standings(@current)
-pub live running = @standings.filter(it => it.verdict().is_in_running).map(it => it.concept)
+pub live running = standing.in_running(@standings)
 pub live pairings = contests.pair_up(@running)
 pub live trials = advice.rank_trials(@running, @pairings.contests, @current.requirements)
 live scales = Measure.all.map(measure => Scale.across(@current, measure))

@@ -8,6 +8,20 @@ test "the rival that's named is one that nothing beats" {
   expect standings(board).map(it => it.beaten_by?.name else "nobody") == ["C", "C", "nobody"]
 }
 
+test "of several rivals, one that's beaten itself is never named" {
+  // All the others beat D, but A beats B and E beats C.
+  board = board_of(["9 9 9 1", "9 9 9 2", "1 1 1 8", "9 9 9 9", "1 1 1 7"])
+  expect standings(board).map(it => it.beaten_by?.name else "-") == ["-", "A", "E", "E", "-"]
+}
+
+test "a dropped concept is still listed, in its place, but isn't in the running" {
+  var board = board_of(["1 2 1 1", "5 5 5 5", "2 1 1 1"])
+  board.reject(1, 0)
+  board.arrange([2, 1, 0])
+  expect verdicts(board) == [:contender, :dropped, :contender]
+  expect in_running(standings(board)).map(it => it.name) == ["C", "A"]
+}
+
 test "twins both stay in the running" {
   expect verdicts(board_of(["1 1 1 1", "1 1 1 1"])) == [:contender, :contender]
 }
