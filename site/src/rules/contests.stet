@@ -19,6 +19,12 @@ pub proof fn trade_off_is_final(
   claim if not could_beat(rival, concept) { not beats(real_rival, real_concept) }
 }
 
+// Nor is a contest ever kept open in vain: there are results that would end it.
+pub proof fn contest_can_be_won(rival: Figures, concept: Figures) {
+  claim rival.at_best().is_within(rival) and concept.at_worst().is_within(concept)
+  claim could_beat(rival, concept) == beats(rival.at_best(), concept.at_worst())
+}
+
 // Lists the measures that have to be narrowed before the rival can win. If the ranges only touch
 // on every measure, a narrower one anywhere would break the tie.
 pub fn open_measures(rival: Figures, concept: Figures) -> List<Measure> {
@@ -34,17 +40,33 @@ pub fn open_measures(rival: Figures, concept: Figures) -> List<Measure> {
     result.has(m) or rival.range(m).worst <= concept.range(m).best
   }
 
+  spec overlaps = any m: Measure { rival.range(m).worst > concept.range(m).best }
+  claim if overlaps {
+    every m in result { rival.range(m).worst > concept.range(m).best }
+  }
+
   overlapping = Measure.all.filter(m => rival.range(m).worst > concept.range(m).best)
   if not overlapping.is_empty() { return overlapping }
   Measure.all.filter(m => rival.range(m).best < concept.range(m).worst)
 }
 
 pub fn sure_advantages(of: Figures, over: Figures) -> List<Measure> {
+  claim every m: Measure { result.has(m) == (of.range(m).worst < over.range(m).best) }
+
+  // The page says that one side of a trade-off ties on every measure if it has no advantage.
+  claim if result.is_empty() and not could_beat(of, over) and not could_beat(over, of) {
+    of == over
+  }
+
   Measure.all.filter(m => of.range(m).worst < over.range(m).best)
 }
 
 // How much of the two ranges' width would have to go for the rival to be clear, in thousandths.
 fn doubt(rival: Figures, concept: Figures, measure: Measure) -> Int {
+  spec overlap = max(rival.range(measure).worst.units - concept.range(measure).best.units, 0)
+  spec widths = rival.range(measure).width() + concept.range(measure).width()
+  claim if could_beat(rival, concept) { result == 1000 * overlap / max(widths, 1) }
+
   (ours, theirs) = (rival.range(measure), concept.range(measure))
   shortfall = ours.worst.units - theirs.best.units
   if shortfall <= 0 {
@@ -56,16 +78,31 @@ fn doubt(rival: Figures, concept: Figures, measure: Measure) -> Int {
 
 // The leader could yet beat the trailer. The key figure is on the measure that's most in doubt,
 // and belongs to the concept whose range is wider there.
-pub data Contest {
-  leader: Concept,
-  trailer: Concept,
-  is_two_way: Bool,
-  open: List<Measure>,
-  key_measure: Measure,
-  total_doubt: Int,
+pub type Contest {
+  pub readonly leader: Concept,
+  pub readonly trailer: Concept,
+  pub readonly is_two_way: Bool,
+  pub readonly open: List<Measure>,
+  pub readonly key_measure: Measure,
+  pub readonly total_doubt: Int,
 }
+  claim could_beat(@leader.figures(), @trailer.figures())
+  claim @is_two_way == could_beat(@trailer.figures(), @leader.figures())
+  claim @open == open_measures(@leader.figures(), @trailer.figures()) and @open.has(@key_measure)
+  claim every m in @open {
+    doubt(@leader.figures(), @trailer.figures(), m)
+      <= doubt(@leader.figures(), @trailer.figures(), @key_measure)
+  }
 
 pub fn Contest.key_concept(self) -> Concept {
+  spec key_range = result.figures().range(@key_measure)
+  claim result == @leader or result == @trailer
+  claim every side in [@leader, @trailer] {
+    side.figures().range(@key_measure).width() <= key_range.width()
+  }
+
+  claim if not beats(@leader.figures(), @trailer.figures()) { key_range.is_uncertain() }
+
   (ours, theirs) = (@leader.figures().range(@key_measure), @trailer.figures().range(@key_measure))
   if ours.width() > theirs.width() { @leader } else { @trailer }
 }
@@ -74,7 +111,7 @@ pub fn Contest.involves(self, id: Int) -> Bool { @leader.id == id or @trailer.id
 
 fn contest_led_by(leader: Concept, trailer: Concept) -> Contest? {
   claim if could_beat(leader.figures(), trailer.figures()) {
-    result is not none
+    result is some(contest) and contest.leader == leader and contest.trailer == trailer
   } else {
     result is none
   }
@@ -94,13 +131,58 @@ fn contest_led_by(leader: Concept, trailer: Concept) -> Contest? {
 // Neither concept in a trade-off can beat the other, however the tests come out.
 pub data Pairings { contests: List<Contest> = [], trade_offs: List<(Concept, Concept)> = [] }
 
+spec fn is_undecided(a: Concept, b: Concept) -> Bool {
+  could_beat(a.figures(), b.figures()) or could_beat(b.figures(), a.figures())
+}
+
+spec fn is_pair(pair: (Concept, Concept), a: Concept, b: Concept) -> Bool {
+  pair == (a, b) or pair == (b, a)
+}
+
+// If either could win, the one that's nearer to winning leads.
+fn contest_between(first: Concept, second: Concept) -> Contest? {
+  claim (result is not none) == is_undecided(first, second)
+  claim if result is some(contest) { is_pair((contest.leader, contest.trailer), first, second) }
+
+  either_way = [contest_led_by(first, second), contest_led_by(second, first)]
+  either_way.filter_map(it => it).min_by(it => it.total_doubt)
+}
+
+// The pair is listed once, either way round. It's a contest if either could win, or else a
+// trade-off.
+spec fn Pairings.lists_once(self, a: Concept, b: Concept) -> Bool {
+  @times_listed(a, b) == if is_undecided(a, b) { (1, 0) } else { (0, 1) }
+}
+
+spec fn Pairings.times_listed(self, a: Concept, b: Concept) -> (Int, Int) {
+  as_contest = @contests.count(it => is_pair((it.leader, it.trailer), a, b))
+  (as_contest, @trade_offs.count(it => is_pair(it, a, b)))
+}
+
 // Puts each pair of concepts in one list or the other. The contest that's nearest its end is first.
 pub fn pair_up(running: [Concept]) -> Pairings {
+  claim if running.all_distinct(it => it.id) {
+    every j in 0..running.size {
+      every i in 0..j { result.lists_once(running[i], running[j]) }
+    }
+  }
+
+  // Nothing else is listed.
+  claim 2 * result.size() == running.size * (running.size - 1)
+  claim every it in result.contests { running.has(it.leader) and running.has(it.trailer) }
+  claim every at in 1..result.contests.size {
+    result.contests[at - 1].total_doubt <= result.contests[at].total_doubt
+  }
+
   var pairings = Pairings {}
   for at, first in running {
-    for second in running[at + 1..] {
-      either_way = [contest_led_by(first, second), contest_led_by(second, first)]
-      match either_way.filter_map(it => it).min_by(it => it.total_doubt) {
+    invariant pairings.has_reached(running, at, at + 1)
+
+    for later in at + 1..running.size {
+      invariant pairings.has_reached(running, at, later)
+
+      second = running[later]
+      match contest_between(first, second) {
         some(contest) => pairings.contests.push(contest)
         none => pairings.trade_offs.push((first, second))
       }
@@ -109,4 +191,22 @@ pub fn pair_up(running: [Concept]) -> Pairings {
 
   pairings.contests.sort_by(contest => contest.total_doubt)
   pairings
+}
+
+spec fn Pairings.size(self) -> Int { @contests.size + @trade_offs.size }
+
+// The pairs that come before these two positions are listed, and no others.
+spec fn Pairings.has_reached(self, running: [Concept], at: Int, later: Int) -> Bool {
+  2 * @size() == at * (2 * running.size - at - 1) + 2 * (later - at - 1)
+    and if running.all_distinct(it => it.id) {
+      every j in 0..running.size {
+        every i in 0..j {
+          if i < at or (i == at and j < later) {
+            @lists_once(running[i], running[j])
+          } else {
+            @times_listed(running[i], running[j]) == (0, 0)
+          }
+        }
+      }
+    }
 }

@@ -33,3 +33,11 @@ test "the contest that's nearest to being settled comes first" {
   expect summary(["70-80 30 50 5", "72-80 31 52 5", "79-80 32 51 5"])
     == ["A>C on 1: A temperature", "A>B on 1: A temperature"]
 }
+
+test "each pair is listed once, whichever order the concepts come in" {
+  running = board_of(["70-80 30 50 5", "75-85 31 50 5", "60 50 50 5", "60 50 50 5"]).in_order()
+  pairings = pair_up(each(running, running.reversed()))
+  expect pairings.contests.map(it => "{it.leader.name}{it.trailer.name}") == ["AB"]
+  expect pairings.trade_offs.map(it => [it.0.name, it.1.name].sorted().join("")).sorted()
+    == ["AC", "AD", "BC", "BD", "CD"]
+}
