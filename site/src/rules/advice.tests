@@ -72,3 +72,32 @@ test "each payoff matches trying every result" (drawn: [SmallFigures; 5], limite
     }
   }
 }
+
+test "between tests that are otherwise equal, the earlier stage comes first" {
+  var board = board_of(["70-80 30 50 5", "70-80 30 50 5"])
+  expect trials_on(board).map(it => it.concept.name) == ["A", "B"]
+  board.revise(0, Estimate { ..board.in_order()[0].estimate, stage: :simulated })
+  expect trials_on(board).map(it => it.concept.name) == ["B", "A"]
+}
+
+// The page's sentences take these for granted.
+test "advice is only given for a contest or a limit, and none means that nothing is open" (
+  drawn: [SmallFigures; 3],
+  limited: Measure,
+) {
+  var board = Board()
+  board.set_limit(limited, 0.03)
+  for small in drawn {
+    board.add("", "", Estimate { stage: :sketched, figures: small.figures() })
+  }
+
+  trials = trials_on(board)
+  for trial in trials {
+    expect trial.contests > 0 or trial.outcomes.map(it => it.consequence) == [:misses]
+    expect trial.outcomes.all(it => it.results != trial.range())
+  }
+
+  is_settled = pair_up(running_on(board)).contests.is_empty()
+    and standings(board).all(it => not it.verdict().is_in_running or it.at_risk.is_empty())
+  expect trials.is_empty() == is_settled
+}
