@@ -3,6 +3,7 @@ import unicode
 import ./rules/board { Board }
 import ./rules/concept { Concept, Estimate, Stage }
 import ./rules/figures { Figures, Measure, Range, read_amount }
+import ./rules/names
 import ./rules/standing { Standing, standings }
 import ./words
 
@@ -64,12 +65,12 @@ pub fn Draft.estimate(self) -> Estimate? {
 }
 
 pub fn Draft.name_problem(self, board: Board) -> Text? {
-  wanted = unicode.name_key(@name)
-  if wanted.is_empty() { return "Give the concept a name." }
-  is_taken = board.concepts.any(
-    (id, other) => id != @original?.id and unicode.name_key(other.name) == wanted
-  )
-  if is_taken { "Another concept has that name." } else { none }
+  if names.is_blank(@name) { return "Give the concept a name." }
+  if not names.is_free(@name, board.concepts, @original?.id) {
+    "Another concept has that name."
+  } else {
+    none
+  }
 }
 
 // Another tab may have changed the concept since the editor opened. So this only writes the parts

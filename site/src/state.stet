@@ -6,6 +6,8 @@ import ./rules/advice
 import ./rules/board { Board }
 import ./rules/contests
 import ./rules/figures { Measure }
+import ./rules/names
+import ./rules/reading
 import ./rules/standing
 import ./scale { Scale }
 
@@ -15,6 +17,7 @@ pub var history = versions.History<Board>.new(max_steps: 200)
 live saved = storage.slot(
   "cooling-funnel",
   example.laptop(),
+  from_text: reading.read_saved,
   area: :unsent,
   on.outside_change: @history.clear(),
 )
@@ -26,6 +29,9 @@ pub live running = standing.in_running(@standings)
 pub live pairings = contests.pair_up(@running)
 pub live trials = advice.rank_trials(@running, @pairings.contests, @current.requirements)
 live scales = Measure.all.map(measure => Scale.across(@current, measure))
+
+// The rules prove this of each way to make or change a board. This notices a way around them.
+tested claim names.first_unclear(@current.concepts) is none
 
 pub fn scale_of(measure: Measure) -> Scale { @scales[Int(measure)] }
 

@@ -3,6 +3,7 @@ import json { Json }
 import ./beating { beats }
 import ./concept { Concept, Estimate }
 import ./figures { Amount, Measure }
+import ./names
 import ./requirements { Requirements }
 
 pub type Board {
@@ -19,9 +20,12 @@ pub type Board {
   }
   claim every id, concept in @concepts { concept.id == id and 0 <= id < @next_id }
   claim @next_id >= 0
-  // This covers any method that's added later, too.
+  // These cover any method that's added later, too.
   claim every method {
     no_rejection_outlives_a_revision((old self).concepts, @concepts)
+  }
+  claim every method {
+    if names.are_clear((old self).concepts) { names.are_clear(@concepts) }
   }
 
 pub Board is Json
@@ -40,15 +44,20 @@ pub spec fn no_rejection_outlives_a_revision(
 }
 
 pub fn Board.new() -> Board {
+  claim result.concepts.is_empty()
+
   Board { concepts: Map(), requirements: Requirements {}, order: [], next_id: 0 }
 }
 
+// Here and in `describe`, a name that's blank or taken gives way to one that's free.
 pub fn Board.add(edit self, name: Str, note: Str, estimate: Estimate) -> ignorable Int {
-  claim @concepts.get(result) == Concept { id: result, name, note, estimate }
+  claim @concepts.get(result) is some(now)
+    and now == Concept { id: result, name: now.name, note, estimate }
+    and if names.is_own(name, old @concepts, none) { now.name == name }
   claim not (old @concepts).has(result) and others_are_untouched(old self, self, result)
 
   id = @next_id
-  @concepts[id] = Concept { id, name, note, estimate }
+  @concepts[id] = Concept { id, name: names.nearest_free(name, @concepts, none), note, estimate }
   @next_id += 1
   id
 }
@@ -139,14 +148,48 @@ pub fn Board.restore(edit self, id: Int) {
 }
 
 pub fn Board.describe(edit self, id: Int, name: Str, note: Str) {
-  claim @concepts.get(id) == (old @concepts).get(id).map(was => Concept { ..was, name, note })
+  claim if (old @concepts).get(id) is some(was) {
+    @concepts.get(id) is some(now)
+      and now == Concept { ..was, name: now.name, note }
+      and if names.is_own(name, old @concepts, id) { now.name == name }
+  } else {
+    identical(self, old self)
+  }
+
   claim others_are_untouched(old self, self, id)
 
+  free_name = names.nearest_free(name, @concepts, id)
   if edit @concepts.get(id) is some(concept) {
-    concept.name = name
+    concept.name = free_name
     concept.note = note
   }
 }
+
+// Of the concepts that share a name, the one that was added first keeps it.
+pub fn Board.mend_names(edit self) {
+  claim names.are_clear(@concepts)
+  claim if names.are_clear(old @concepts) { identical(self, old self) }
+  claim has_same_settings(old self, self) and every id: Int {
+    @concepts.get(id).map(without_name) == (old @concepts).get(id).map(without_name)
+  }
+
+  if names.first_unclear(@concepts) is none { return }
+  ids = @concepts.keys().sorted_by(id => -id)
+  for at, id in ids {
+    invariant every done in ids[..at] {
+      @concepts.get(done) is some(it) and names.is_own(it.name, @concepts, done)
+    }
+
+    invariant every any_id: Int {
+      @concepts.get(any_id).map(without_name) == (old @concepts).get(any_id).map(without_name)
+    }
+
+    name = names.nearest_free(@concepts[id].name, @concepts, id)
+    @concepts[id].name = name
+  }
+}
+
+spec fn without_name(concept: Concept) -> Concept { Concept { ..concept, name: "" } }
 
 pub fn Board.set_limit(edit self, measure: Measure, limit: Amount?) {
   claim every m: Measure {

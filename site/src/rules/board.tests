@@ -51,6 +51,16 @@ test "a new name, or the same estimate again, reopens nothing" {
   expect statuses(board) == statuses(chain())
 }
 
+test "a name that's blank or taken gives way to a free one" {
+  var board = chain()
+  board.add("", "", sketch("1 1 1 1"))
+  board.add("good", "", sketch("1 1 1 1"))
+  board.describe(1, "Poor", "")
+  board.describe(3, "AWFUL", "")
+  expect board.in_order().map(concept => concept.name)
+    == ["Good", "Poor 2", "Poor", "AWFUL", "Unnamed", "good 2"]
+}
+
 test "concepts that an arrangement leaves out come last" {
   var board = chain()
   board.arrange([2, 9, 0])

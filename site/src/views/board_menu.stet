@@ -8,6 +8,7 @@ import widgets/menus
 import widgets/toasts
 import ../example
 import ../rules/board { Board }
+import ../rules/reading { FileProblem }
 import ../state
 
 live is_example = state.current == example.laptop()
@@ -33,9 +34,18 @@ action open_file(file: File) {
   skip if running
 
   text = await Files.read_text(file) else ""
-  match json.try_decode<Board>(text) {
-    some(opened) => await offer_to_replace(opened)
-    none => toasts.show("That file isn't a valid board, so nothing was changed.", kind: :error)
+  opened = reading.read_file(text) catch problem {
+    return toasts.show("{why_refused(problem)}, so nothing was changed.", kind: :error)
+  }
+
+  await offer_to_replace(opened)
+}
+
+fn why_refused(problem: FileProblem) -> Text {
+  match problem {
+    :not_a_board => "That file isn't a valid board"
+    :blank_name => "That file has a concept with no name"
+    :repeated_name(name) => "That file has two concepts named “{name}”"
   }
 }
 

@@ -1,5 +1,7 @@
+import json
 import test_tabs { BrowserTab, css, open_tab }
-import ../visiting { findings, storage_key }
+import ../example
+import ../visiting { findings, names_in, storage_key }
 
 with test_tabs
 
@@ -22,6 +24,32 @@ test "a file that isn't a board changes nothing" {
   tab = open_tab("/")
   choose_file(tab, each("", `{}`, "name,cost").bytes)
   expect tab.has_text(css(".toast"), "isn't a valid board") and tab.is_disabled("Undo")
+}
+
+test "a file with a blank or a repeated name is refused, and the page says which" {
+  (name, complaint) = each(
+    (" ", "That file has a concept with no name, so nothing was changed."),
+    (
+      "twin heat pipes",
+      "That file has two concepts named “twin heat pipes”, so nothing was changed.",
+    ),
+  )
+  tab = open_tab("/")
+  choose_file(tab, json.encode(example.laptop()).replace("Dual blowers", name).bytes)
+  expect tab.has_text(css(".toast"), complaint) and tab.is_disabled("Undo")
+}
+
+test "a board that was saved with a repeated name still opens, and can be changed" {
+  tab = open_tab("/")
+  tab.store(
+    :unsent,
+    storage_key,
+    json.encode(example.laptop()).replace("Dual blowers", "Twin heat pipes"),
+  )
+  tab.click("Drop Pin fin array")
+  tab.reload()
+  expect names_in(tab, "measured") == ["Twin heat pipes", "Twin heat pipes 2"]
+  expect findings(tab, 8) == ["Dropped for Twin heat pipes."]
 }
 
 test "work is only replaced after asking, and Undo brings it back" {

@@ -1,0 +1,50 @@
+import ./samples { board_of }
+
+// B is dropped for A. The names are put into the text, as they would be by editing a file.
+fn written_with(new_names: [Str]) -> Text {
+  var board = board_of(["1 1 1 1", "2 2 2 2", "0 3 3 3"])
+  board.reject(1, 0)
+  var text = json.encode(board)
+  for at, concept in board.in_order() {
+    text = text.replace(`"name":"` + concept.name + `"`, `"name":"` + new_names[at] + `"`)
+  }
+
+  text
+}
+
+fn names_when_saved(written: [Str]) -> List<Text> {
+  saved = read_saved(written_with(written)) else panic("refused")
+  expect saved.concepts[1].status == :dropped(0)
+  saved.in_order().map(concept => concept.name)
+}
+
+test "a file opens if its names differ, even by just an accent" {
+  opened = read_file(written_with(["Resume", "Résumé", "Resume 2"]))
+  expect opened.in_order().map(concept => concept.name) == ["Resume", "Résumé", "Resume 2"]
+}
+
+test "a file with a blank name is refused" {
+  expect read_file(written_with([
+    "Fins",
+    each("", "  ", "\u{a0}"),
+    "Foam",
+  ])) fails FileProblem.blank_name
+}
+
+test "a file with a repeated name is refused, however that's spelled" {
+  repeat = each("Café", "CAFÉ", " café ", "Cafe\u{301}")
+  expect read_file(written_with(["Café", "Foam", repeat])) fails FileProblem.repeated_name(repeat)
+}
+
+test "a saved board with such names is kept, and only those names change" {
+  expect names_when_saved(["Idea", "Fins", "Foam"]) == ["Idea", "Fins", "Foam"]
+  expect names_when_saved(["Idea", "idea", "Idea 2"]) == ["Idea", "idea 3", "Idea 2"]
+  expect names_when_saved(["Idea", " ", "Unnamed"]) == ["Idea", "Unnamed 2", "Unnamed"]
+  expect names_when_saved(["Idea", "Idea", "Idea"]) == ["Idea", "Idea 3", "Idea 2"]
+}
+
+test "neither way in takes an unfair rejection" {
+  unfair = written_with(["Idea", "Fins", "Foam"]).replace(`"worst":1.00`, `"worst":2.50`)
+  expect read_saved(unfair) is none
+  expect read_file(unfair) fails FileProblem.not_a_board
+}
