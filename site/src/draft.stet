@@ -65,31 +65,44 @@ pub fn Draft.estimate(self) -> Estimate? {
 }
 
 pub fn Draft.name_problem(self, board: Board) -> Text? {
-  if names.is_blank(@name) { return "Give the concept a name." }
-  if not names.is_free(@name, board.concepts, @original?.id) {
-    "Another concept has that name."
-  } else {
-    none
-  }
+  (name, own_id) = (@name_on(board), @concept_on(board)?.id)
+  if names.is_blank(name) { return "Give the concept a name." }
+  if names.is_free(name, board.concepts, own_id) { none } else { "Another concept has that name." }
 }
 
 // Another tab may have changed the concept since the editor opened. So this only writes the parts
 // that were edited, and adds the concept again if it has gone.
 pub fn Draft.save_to(self, edit board: Board) {
   estimate = @estimate() else return
-  (name, note) = (unicode.trim(@name), unicode.trim(@note))
-  if @original is some(was) and find_again(was, board) is some(now) {
-    board.describe(was.id, merge(was.name, "{name}", now.name), merge(was.note, "{note}", now.note))
-    board.revise(was.id, merge_estimates(was.estimate, estimate, now.estimate))
+  (name, note) = (@name_on(board), unicode.trim(@note))
+  if @original is some(was) and @concept_on(board) is some(now) {
+    board.describe(now.id, name, merge(was.note, "{note}", now.note))
+    board.revise(now.id, merge_estimates(was.estimate, estimate, now.estimate))
   } else {
     board.add(name, note, estimate)
   }
 }
 
-// If the whole board has been replaced, the id may now belong to a different concept.
-fn find_again(was: Concept, board: Board) -> Concept? {
+pub fn Draft.delete_from(self, edit board: Board) {
+  if @concept_on(board) is some(concept) { board.delete(concept.id) }
+}
+
+// The concept that's being edited, as it is now. If the whole board has been replaced, its id may
+// belong to a different one.
+pub fn Draft.concept_on(self, board: Board) -> Concept? {
+  was = try @original
   now = try board.concepts.get(was.id)
-  if now.name == was.name or now.estimate == was.estimate { now } else { none }
+  is_same = now.name == was.name or now.estimate == was.estimate or now.earlier.has(was.estimate)
+  if is_same { now } else { none }
+}
+
+fn Draft.name_on(self, board: Board) -> Text {
+  typed: Text = unicode.trim(@name)
+  if @original is some(was) and @concept_on(board) is some(now) {
+    merge(was.name, typed, now.name)
+  } else {
+    typed
+  }
 }
 
 fn merge<T: Equal + Copy>(was: T, typed: T, now: T) -> T {

@@ -36,9 +36,12 @@ action close_with_care() {
   }
 }
 
-fn delete(concept: Concept) {
-  state.change(it => it.delete(concept.id))
-  toasts.show("Deleted {concept.name}. Undo brings it back.")
+fn delete(typed: Draft) {
+  if typed.concept_on(state.current) is some(concept) {
+    state.change(it => typed.delete_from(edit it))
+    toasts.show("Deleted {concept.name}. Undo brings it back.")
+  }
+
   @open_draft = none
 }
 
@@ -97,8 +100,8 @@ view Form(edit typed: Draft) {
     }
     <Effects typed={@typed}/>
     <footer>
-      if @typed.original is some(original) {
-        <button type="button" class="ghost delete" on.click={delete(original)}>"Delete"</button>
+      if @typed.original is not none {
+        <button type="button" class="ghost delete" on.click={delete(copy @typed)}>"Delete"</button>
       }
       <button type="button" on.click={@open_draft = none}>"Cancel"</button>
       <button class="primary">"Save"</button>

@@ -1,5 +1,7 @@
+import json
 import test_tabs { css, open_tab, role }
-import ../visiting { findings, names_in, type_range }
+import ../rules/samples { board_of }
+import ../visiting { findings, names_in, storage_key, type_range }
 
 with test_tabs
 
@@ -118,4 +120,34 @@ test "two tabs can revise different figures of one concept at once" {
   second.click("Save")
   first.click("Save")
   expect second.texts(css("#concept-6 .figure")) == ["83–92 °C", "31–32 dBA", "58–78 g", "$15–16"]
+}
+
+test "a concept that another tab has both renamed and revised is still the one that's saved" {
+  (first, second) = (open_tab("/"), open_tab("/"))
+  first.click("Revise Piezo jets")
+  second.click("Revise Piezo jets")
+  second.type("Name", "Jets")
+  type_range(second, "cost", "15", "16")
+  second.click("Save")
+  type_range(first, "noise", "31", "32")
+  first.click("Save")
+  expect names_in(first, "sketched") == ["Louvered fins", "Loop heat pipe", "Jets"]
+  expect first.texts(css("#concept-6 .figure")) == ["83–92 °C", "31–32 dBA", "58–78 g", "$15–16"]
+}
+
+test "once the board has been replaced, Delete spares the concept that has taken the id" {
+  tab = open_tab("/")
+  tab.click("Revise Twin heat pipes")
+  tab.store(:unsent, storage_key, json.encode(board_of(["1 1 1 1"])))
+  tab.click("Delete")
+  expect names_in(tab, "sketched") == ["A"]
+}
+
+test "once the board has been replaced, the name of the concept that has the id is taken too" {
+  tab = open_tab("/")
+  tab.click("Revise Twin heat pipes")
+  tab.store(:unsent, storage_key, json.encode(board_of(["1 1 1 1"])))
+  tab.type("Name", "A")
+  tab.click("Save")
+  expect tab.texts(css("form [role=alert]")) == ["Another concept has that name."]
 }
