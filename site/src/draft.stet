@@ -1,6 +1,6 @@
 // What has been typed in the editor, and what saving it would do.
 import unicode
-import ./rules/board { Board }
+import ./rules/board { Board, are_reopened, no_rejection_outlives_a_revision, others_are_untouched }
 import ./rules/concept { Concept, Estimate, Stage }
 import ./rules/figures { Figures, Measure, Range, read_amount }
 import ./rules/names
@@ -10,6 +10,12 @@ import ./words
 pub data TypedRange { best: Text = "", worst: Text = "" }
 
 pub fn TypedRange.range(self) -> Range? {
+  claim if read_amount(@best) is some(low) and read_amount(@worst) is some(high) and low <= high {
+    result is some(range) and range.best == low and range.worst == high
+  } else {
+    result is none
+  }
+
   (best, worst) = (try read_amount(@best), try read_amount(@worst))
   if best <= worst { Range { best, worst } } else { none }
 }
@@ -60,11 +66,27 @@ pub fn Draft.has_typing(self) -> Bool {
 }
 
 pub fn Draft.estimate(self) -> Estimate? {
-  [temperature, noise, weight, cost] = @ranges.filter_map(typed => typed.range()) else return none
-  Estimate { stage: @stage, figures: Figures { temperature, noise, weight, cost } }
+  claim (result is not none)
+    == (@ranges.size == 4 and @ranges.all(typed => typed.range() is not none))
+  claim if result is some(estimate) {
+    estimate.stage == @stage
+      and every m: Measure { @ranges[Int(m)].range() == estimate.figures.range(m) }
+  }
+
+  [temperature, noise, weight, cost] = @ranges else return none
+  figures = Figures {
+    temperature: try temperature.range(),
+    noise: try noise.range(),
+    weight: try weight.range(),
+    cost: try cost.range(),
+  }
+
+  Estimate { stage: @stage, figures }
 }
 
 pub fn Draft.name_problem(self, board: Board) -> Text? {
+  claim (result is none) == names.is_own(@name_on(board), board.concepts, @concept_on(board)?.id)
+
   (name, own_id) = (@name_on(board), @concept_on(board)?.id)
   if names.is_blank(name) { return "Give the concept a name." }
   if names.is_free(name, board.concepts, own_id) { none } else { "Another concept has that name." }
@@ -72,24 +94,82 @@ pub fn Draft.name_problem(self, board: Board) -> Text? {
 
 // Another tab may have changed the concept since the editor opened. So this only writes the parts
 // that were edited, and adds the concept again if it has gone.
-pub fn Draft.save_to(self, edit board: Board) {
-  estimate = @estimate() else return
+pub fn Draft.save_to(self, edit board: Board) -> ignorable Int? {
+  claim no_rejection_outlives_a_revision((old board).concepts, board.concepts)
+  claim if names.are_clear((old board).concepts) { names.are_clear(board.concepts) }
+  claim if @estimate() is none { result is none and identical(board, old board) }
+  claim if @estimate() is some(typed) {
+    result is some(id)
+      and board.concepts.get(id) is some(saved)
+      and (@name_problem(old board) is not none or saved.name == @name_on(old board))
+      and if @original is some(was) and @concept_on(old board) is some(now) {
+        id == was.id
+          and has_the_edits(saved.estimate, was.estimate, typed, now.estimate)
+          and saved.note
+            == if unicode.trim(@note) == was.note { now.note[..] } else { unicode.trim(@note) }
+          and reopens_if_revised(old board, board, now, saved)
+      } else {
+        saved == Concept { id, name: saved.name, note: saved.note, estimate: typed }
+          and saved.note == unicode.trim(@note)
+          and not (old board).concepts.has(id)
+          and others_are_untouched(old board, board, id)
+      }
+  }
+
+  estimate = try @estimate()
   (name, note) = (@name_on(board), unicode.trim(@note))
   if @original is some(was) and @concept_on(board) is some(now) {
     board.describe(now.id, name, merge(was.note, "{note}", now.note))
     board.revise(now.id, merge_estimates(was.estimate, estimate, now.estimate))
+    now.id
   } else {
     board.add(name, note, estimate)
   }
 }
 
+// Each part that was typed over is saved as it was typed, and the rest keep their latest values.
+spec fn has_the_edits(saved: Estimate, was: Estimate, typed: Estimate, now: Estimate) -> Bool {
+  saved.stage == (if typed.stage == was.stage { now } else { typed }).stage and every m: Measure {
+    is_edited = typed.figures.range(m) != was.figures.range(m)
+    saved.figures.range(m) == (if is_edited { typed } else { now }).figures.range(m)
+  }
+}
+
+// A new estimate reopens all that was dropped for the concept, and a new name or note reopens
+// nothing.
+spec fn reopens_if_revised(before: Board, after: Board, now: Concept, saved: Concept) -> Bool {
+  if saved.estimate == now.estimate {
+    saved.status == now.status
+      and saved.earlier == now.earlier
+      and others_are_untouched(before, after, now.id)
+  } else {
+    saved.status == :in_play
+      and saved.earlier == now.earlier + [now.estimate]
+      and are_reopened(before, after, saved)
+  }
+}
+
 pub fn Draft.delete_from(self, edit board: Board) {
+  claim if @concept_on(old board) is some(concept) {
+    not board.concepts.has(concept.id) and are_reopened(old board, board, concept)
+  } else {
+    identical(board, old board)
+  }
+
   if @concept_on(board) is some(concept) { board.delete(concept.id) }
 }
 
 // The concept that's being edited, as it is now. If the whole board has been replaced, its id may
 // belong to a different one.
 pub fn Draft.concept_on(self, board: Board) -> Concept? {
+  claim if result is some(found) {
+    @original?.id == found.id and board.concepts.get(found.id) == found
+  }
+
+  claim if @original is some(opened) and board.concepts.get(opened.id) == opened {
+    result == opened
+  }
+
   was = try @original
   now = try board.concepts.get(was.id)
   is_same = now.name == was.name or now.estimate == was.estimate or now.earlier.has(was.estimate)
@@ -97,6 +177,9 @@ pub fn Draft.concept_on(self, board: Board) -> Concept? {
 }
 
 fn Draft.name_on(self, board: Board) -> Text {
+  claim result == unicode.trim(@name)
+    or (@original?.name == unicode.trim(@name) and @concept_on(board)?.name == result)
+
   typed: Text = unicode.trim(@name)
   if @original is some(was) and @concept_on(board) is some(now) {
     merge(was.name, typed, now.name)
