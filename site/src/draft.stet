@@ -4,7 +4,7 @@ import ./rules/board { Board, are_reopened, no_rejection_outlives_a_revision, ot
 import ./rules/concept { Concept, Estimate, Stage }
 import ./rules/figures { Figures, Measure, Range, read_amount }
 import ./rules/names
-import ./rules/standing { Standing, standings }
+import ./rules/standing { Standing, Verdict, standing_of, standings }
 import ./words
 
 pub data TypedRange { best: Text = "", worst: Text = "" }
@@ -207,11 +207,31 @@ pub data Effect { standing: Standing, is_reopened: Bool }
 
 // Lists the concepts that saving would give a new verdict.
 pub fn Draft.effects(self, board: Board) -> List<Effect> {
-  before = Map.of(standings(board), it => (it.concept.id, it.verdict()))
   var after = copy board
   @save_to(edit after)
+  changed_verdicts(board, after)
+}
+
+fn changed_verdicts(before: Board, after: Board) -> List<Effect> {
+  claim every it in result {
+    was = verdict_on(before, it.standing.concept.id)
+    standings(after).has(it.standing)
+      and was != it.standing.verdict()
+      and it.is_reopened == (was == :dropped)
+  }
+
+  claim every now in standings(after) {
+    verdict_on(before, now.concept.id) == now.verdict() or any it in result { it.standing == now }
+  }
+
+  verdicts = Map.of(standings(before), it => (it.concept.id, it.verdict()))
+  prove every id: Int { verdicts.get(id) == verdict_on(before, id) }
   standings(after).filter_map(now => {
-    was = before.get(now.concept.id)
+    was = verdicts.get(now.concept.id)
     if was == now.verdict() { none } else { Effect { standing: now, is_reopened: was == :dropped } }
   })
+}
+
+spec fn verdict_on(board: Board, id: Int) -> Verdict? {
+  board.concepts.get(id).map(concept => standing_of(concept, board).verdict())
 }

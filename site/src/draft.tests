@@ -1,4 +1,5 @@
 import ./example
+import ./rules/figures { Amount, Hundredths }
 import ./rules/samples { board_of }
 
 test "a draft isn't saved over a different concept that has taken its id" {
@@ -8,4 +9,33 @@ test "a draft isn't saved over a different concept that has taken its id" {
   typed.save_to(edit replaced)
   expect replaced.in_order().map(it => "{it.name} {it.estimate.stage.name}")
     == ["A sketched", "Twin heat pipes simulated"]
+}
+
+// If a figure didn't read back as it's shown, saving a new note would count as a revision.
+test "the editor reads each figure back as it showed it" (estimate: Estimate) {
+  expect Draft.for_concept(Concept { id: 0, name: "A", note: "", estimate }).estimate() == estimate
+}
+
+test "amounts read back whatever zeros they end in" {
+  for units in range_of_units(0, 10_100) + range_of_units(9_999_000, 9_999_900) {
+    amount: Amount = Hundredths.units(units)
+    expect Measure.all.all(measure => read_amount(words.number(measure, amount)) == amount)
+  }
+}
+
+fn range_of_units(from: Int, to: Int) -> List<Int> {
+  List.filled_by(to - from + 1, at => from + at)
+}
+
+test "opening a concept and saving it untouched changes nothing" {
+  var board = example.laptop()
+  for concept in example.laptop().in_order() { Draft.for_concept(concept).save_to(edit board) }
+  expect board == example.laptop()
+}
+
+test "the preview doesn't wait for a name" {
+  typed = Draft { ranges: Measure.all.map(_ => TypedRange { best: "1", worst: "1" }) }
+  effects = typed.effects(board_of(["2 2 2 2", "0 3 3 3"]))
+  expect effects.map(it => "{it.standing.concept.name} {it.standing.verdict().name}")
+    == ["A beaten", "Unnamed contender"]
 }
