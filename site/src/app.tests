@@ -46,6 +46,36 @@ test "only a beaten concept can be dropped, and it can be restored" {
   expect findings(tab, 3) == ["Beaten by Twin heat pipes."]
 }
 
+test "missing a requirement is no ground for a drop, and no bar to one" {
+  var board = board_of(["90 30 50 5", "95 31 50 5", "70 40 50 5"])
+  board.set_limit(:temperature, 85)
+  tab = open_with(board)
+  expect findings(tab, 1) == ["Over the limit on temperature, even at best.", "Beaten by A."]
+  expect tab.count(css("button", text: "Drop")) == 1
+  tab.click("Drop B")
+  expect tab.has_text(css(".toast"), "Dropped B. It comes back if A is revised.")
+}
+
+test "a concept is dropped for the unbeaten rival, and only that one's revision reopens it" {
+  tab = open_with(board_of(["5-6 1 1 1", "3-4 1 1 1", "1-2 1 1 1"]))
+  tab.click("Drop A")
+  for (revised, finding) in [("B", "Dropped for C."), ("C", "Reopened by a change to C.")] {
+    tab.click("Revise {revised}")
+    tab.type("Stage", "Simulated")
+    tab.click("Save")
+    expect findings(tab, 0)[0] == finding
+  }
+}
+
+test "a change that changes nothing isn't a step to undo" {
+  tab = open_tab("/")
+  enter(tab, "Weight limit", " 120.0 ")
+  expect tab.count(css(".toast")) == 0
+  tab.click("Revise Twin heat pipes")
+  tab.click("Save")
+  expect tab.is_disabled("Undo") and findings(tab, 3) == ["Dropped for Twin heat pipes."]
+}
+
 test "a limit can be tightened or cleared, and a mistyped one changes nothing" {
   tab = open_tab("/")
   enter(tab, "Weight limit", "107.5")

@@ -1,7 +1,8 @@
 import json
 import test_tabs { BrowserTab, css, open_tab }
 import ../example
-import ../visiting { findings, names_in, storage_key }
+import ../rules/samples { board_of }
+import ../visiting { findings, names_in, open_with, storage_key }
 
 with test_tabs
 
@@ -64,6 +65,20 @@ test "work is only replaced after asking, and Undo brings it back" {
 
   tab.click("Undo")
   expect findings(tab, 3) == ["Beaten by Twin heat pipes."]
+}
+
+test "a file or the example doesn't replace work without asking either" {
+  tab = open_with(board_of(["1 1 1 1"]))
+  if each(true, false) {
+    choose_file(tab, json.encode(example.laptop()).bytes)
+  } else {
+    tab.click("More")
+    tab.click("Load the example")
+  }
+
+  answer = each("Cancel", "Replace")
+  tab.click(answer)
+  expect tab.count(css(".concept")) == if answer == "Cancel" { 1 } else { 9 }
 }
 
 test "each view of an empty board says so" {

@@ -21,6 +21,7 @@ test "cards keep the order that they're put in, which reopens nothing" {
   for key in ["down", "down", "space"] { tab.press(key) }
   tab.reload()
   expect names_in(tab, "measured") == ["Dual blowers", "Pin fin array", "Twin heat pipes"]
+  expect names_in(tab, "sketched") == ["Louvered fins", "Loop heat pipe", "Piezo jets"]
   expect names_in(tab, "dropped") == ["Skived copper block"]
 }
 

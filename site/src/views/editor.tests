@@ -75,6 +75,19 @@ test "a form with mistakes says what each is, and saves nothing" {
   expect tab.is_disabled("Undo")
 }
 
+test "good ranges aren't saved without a free name" {
+  (name, problem) =
+    each((" ", "Give the concept a name."), ("piezo jets ", "Another concept has that name."))
+  tab = open_tab("/")
+  tab.click(each("Add concept", "Revise Dual blowers"))
+  tab.type("Name", name)
+  for measure in ["temperature", "noise", "weight", "cost"] { type_range(tab, measure, "1", "2") }
+  tab.click("Save")
+  expect tab.texts(css("form [role=alert]")) == [problem] and tab.is_focused("Name")
+  tab.click("Cancel")
+  expect tab.is_disabled("Undo")
+}
+
 test "Escape asks before it throws away typing" {
   tab = open_tab("/")
   tab.click("Add concept")

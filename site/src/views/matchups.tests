@@ -56,3 +56,9 @@ test "a contest's two ranges are drawn on one scale" {
   expect tab.attribute(css(".key .track:last-of-type .bar"), "style")
     == "--hue: 7; left: 35%; width: 60%;"
 }
+
+test "twins are a trade-off in which neither has an advantage" {
+  tab = open_with(board_of(["70 30 50 5", "70 30 50 5"]))
+  tab.click("Contests")
+  expect tab.texts(css(".trade-off .muted")) == ["ties on every measure", "ties on every measure"]
+}

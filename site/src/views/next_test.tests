@@ -70,3 +70,27 @@ test "an outcome's bar covers the results that lead to it" {
   tab = open_with(board_of(["70-90 31 50 5", "85 30 50 5"]))
   expect tab.attribute(css("#next-test .bar"), "style") == "--hue: 230; left: 75%; width: 25%;"
 }
+
+test "a lone concept is tested against the board's own limit" {
+  var board = board_of(["70 30 50-60 5"])
+  board.set_limit(:weight, 57.5)
+  tab = open_with(board)
+  expect advice_on(tab) == [
+    "Simulate the weight of A",
+    "Its range of 50–60 g straddles the limit. On average, this test rules out 0.25 concepts.",
+    "At 57.51 g or more, it's over the limit",
+    "25%",
+  ]
+  tab.click("Enter the result")
+  expect tab.is_focused("Best weight")
+}
+
+test "an outcome's bar has the color of the concept that would go out" {
+  tab = open_with(board_of(["80 30 50 5", "70-90 30 50 5"]))
+  expect (tab.attribute(css("#next-test li:first-child .bar"), "style") else "").starts_with(
+    "--hue: 230;"
+  )
+  expect (tab.attribute(css("#next-test li:last-child .bar"), "style") else "").starts_with(
+    "--hue: 7;"
+  )
+}
