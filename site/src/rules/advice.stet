@@ -140,6 +140,9 @@ fn trial_of(
   requirements: Requirements,
 ) -> Trial {
   claim result.concept == concept and result.measure == measure
+  claim result.contests == contests.count(
+    it => (it.leader.id == concept.id or it.trailer.id == concept.id) and it.open.has(measure)
+  )
 
   Trial {
     concept,
