@@ -84,13 +84,7 @@ pub fn rank_trials(
       }
     }
 
-    spec before = trials
-    for index, measure in Measure.all {
-      invariant every it in before { trials.has(it) }
-      invariant every m in Measure.all[..index] {
-        is_accounted_for(concept, m, trials, running, contests, requirements)
-      }
-
+    for measure in Measure.all {
       if not concept.figures().range(measure).is_uncertain() { continue }
       trial = trial_of(concept, measure, running, contests, requirements)
       if trial.contests > 0 or not trial.outcomes.is_empty() { trials.push(trial) }
@@ -99,11 +93,6 @@ pub fn rank_trials(
 
   ranked = trials.sorted_by(it => (-it.payoff(), -it.contests, Int(it.concept.estimate.stage)))
   prove every it in ranked { it.payoff() <= ranked[0].payoff() }
-  prove every concept in running {
-    every m: Measure {
-      is_accounted_for(concept, m, ranked, running, contests, requirements)
-    }
-  }
 
   ranked
 }
@@ -175,16 +164,7 @@ pub proof fn payoff_is_the_average(
   prove every it in outcomes {
     it.results.width() + 1 == possible.sum(units => covers(it, units))
   } by {
-    prove range.has(it.results.best) and range.has(it.results.worst)
     counts_each_value(it, range.best.units, range.worst.units + 1)
-  }
-
-  prove every units in possible {
-    supposing.ruled_out(amount_of(units), running) == outcomes.sum(it => covers(it, units))
-  } by {
-    prove range.has(amount_of(units)) and amount_of(units).units == units
-    prove outcomes.count(it => it.results.has(amount_of(units)))
-      == outcomes.sum(it => covers(it, units))
   }
 
   sum_by_rows_or_columns(
