@@ -43,8 +43,15 @@ test "a saved board with such names is kept, and only those names change" {
   expect names_when_saved(["Idea", "Idea", "Idea"]) == ["Idea", "Idea 3", "Idea 2"]
 }
 
-test "neither way in takes an unfair rejection" {
-  unfair = written_with(["Idea", "Fins", "Foam"]).replace(`"worst":1.00`, `"worst":2.50`)
-  expect read_saved(unfair) is none
-  expect read_file(unfair) fails FileProblem.not_a_board
+test "neither way in takes an unfair rejection, a bad range or a wrong id" {
+  (sound, damaged) = each(
+    (`"worst":1.00`, `"worst":2.50`),
+    (`"worst":3.00`, `"worst":2.99`),
+    (`"worst":3.00`, `"worst":100000`),
+    (`"id":2`, `"id":1`),
+    (`"next_id":3`, `"next_id":2`),
+  )
+  text = written_with(["Idea", "Fins", "Foam"]).replace(sound, damaged)
+  expect read_saved(text) is none
+  expect read_file(text) fails FileProblem.not_a_board
 }
