@@ -26,28 +26,69 @@ and opened as a file. N adds a concept, Ctrl+Z undoes and Ctrl+Shift+Z redoes.
 
 ## The rules
 
-These are proved, in site/src/rules:
+These are proved, in site/src/rules and site/src/draft.stet.
+
+**Beating and verdicts**
 
 - A concept is beaten exactly when a rival's worst case is at least as good as its best case on
   every measure, and better on one. No results within their ranges could overturn that, and
   concepts can't beat each other in a circle.
-- A concept is only ever dropped while the rival it was dropped for is on the board and beats it.
-- Revising or deleting a rival reopens every concept that was dropped for it, and changes none of
-  the others.
 - A figure misses a requirement exactly when every value in its range is over the limit. If a
   concept could meet a requirement, whatever beats it surely does.
-- A concept is in the running unless it's beaten, dropped or misses a requirement. It's ready to
-  prototype exactly when it's also measured and surely meets every requirement.
-- When one concept is judged unable to beat another, no results within their ranges would let it.
-  The figure that's named as keeping a contest open is always an uncertain one.
-- The thresholds for a test, such as "at 77 °C or less, it beats Dual blowers", are exact.
+- The standings list each concept once, with its own verdict. It's in the running unless it's
+  beaten, dropped or misses a requirement. It's ready to prototype exactly when it's also measured
+  and surely meets every requirement.
+- The rival that's named for a beaten concept is on the board, beats it, and is neither beaten nor
+  dropped at that time. So while any concept could meet the requirements, one is in the running.
+
+**Dropping and reopening**
+
+- A concept is only ever dropped while the rival it was dropped for is on the board and beats it.
+  No change to a board, even one that's added later, keeps it dropped while either estimate changes.
+- Revising or deleting a rival reopens every concept that was dropped for it, and changes none of
+  the others. Adding, dropping, restoring, renaming, setting a limit and rearranging leave every
+  estimate, and every other rejection, as it was.
+- The editor's Save stores the ranges, stage and note that were edited, and keeps the latest values
+  of the rest. It reopens the concept's rejections exactly when its estimate changes, and does
+  nothing if a range is invalid. Delete removes just the concept that's being edited. Recognizing
+  that concept after another tab has changed it, or replaced the board, is only tested.
+- The preview lists exactly the verdicts that differ between two boards. That it's given the boards
+  from before and after Save is only tested.
+
+**Names**
+
+- No name is blank, and no two are the same, on a board that's been read from a file or the browser,
+  and every change keeps that so. Stet's `unicode.name_key` decides which names are the same.
+- A board file opens exactly when Stet's JSON reader accepts it and its names keep that rule. One
+  that's saved in the browser isn't refused for its names, and mending them changes nothing else.
+
+**Contests and tests**
+
+- Each pair in the running is listed exactly once. It's a contest if results within their ranges
+  could have either beat the other, and otherwise a trade-off.
+- A contest's key figure is uncertain, and is the wider range on the measure that's most in doubt,
+  counted in whole thousandths. Which side leads when either could win is only tested.
+- Each threshold that's listed for a test, such as "at 77 °C or less, it beats Dual blowers", is
+  exact. Any result falls under as many of them as there are concepts that it would rule out.
+- A test's payoff is that number averaged over all its possible results, to the nearest hundredth.
+  The tests are in order of payoff, and no uncertain figure of a concept in the running has a higher
+  one than the first. These proofs compare the tested concept with those in the running. That
+  entering the result on the whole board does the same is only tested, on small generated boards.
+
+A proof is about calls that return, so none says that the page can't panic or run out of memory.
+
+These are checked as the page runs:
+
+- A file or a saved board is refused as it's read if it has an unfair rejection, a range that's out
+  of order or bounds, or a concept under the wrong id.
 
 These are only tested:
 
-- Pairing up the concepts, choosing which open figure to name, and ranking the tests. Each test's
-  payoff is compared with entering every possible result on small generated boards.
-- All that the page draws and says, and its forms, dragging, Undo, saving and files. A saved board
-  that has an unfair rejection is refused as it's read.
+- That the page hands each rule the right board and lists, in state.stet and the views. After each
+  event in a page test, the board's names are checked too.
+- Reading a typed amount, and that a figure reads back as the editor showed it.
+- That a board reads back as it was saved, in generated sessions with two editors open at once.
+- All that the page draws and says, the order of its cards, and its forms, dragging and Undo.
 
 ## Where the brief was silent
 
@@ -57,18 +98,24 @@ These are only tested:
 - **Any change to a rival's ranges or stage is a revision,** and reopens its rejections even if it
   still wins. Those cards come back marked as beaten, to be dropped again. A new name or note isn't
   a revision. Revising a dropped concept brings that back too, and a range may widen or move.
+- **Each concept has a name of its own,** ignoring case and the space around it. The editor refuses
+  one that's blank or taken, and so does opening a file, which says what's wrong. A board that's
+  already saved in the browser may be the only copy, so there the later card becomes "Foam 2", or
+  "Unnamed". The same happens if another tab takes a name just as it's saved.
 - **Lower is better** on every measure, and a figure that's exactly at a limit meets it. Amounts
   run from 0 to 99999, with up to two decimals after a point.
 - **A contest's key figure** is the wider of the two ranges, on the measure where the leader is
   furthest from being clear, as a share of those ranges' widths.
 - **The best test** rules out the most concepts on average, if it finds one figure exactly and each
-  value in the range is as likely as any other. Ties go to the figure that's in more contests, and
-  then to the earlier stage. This looks one test ahead, and doesn't know what tests cost.
+  value in the range is as likely as any other. Averages that round to the same hundredth tie. Ties
+  go to the figure that's in more contests, and then to the earlier stage. This looks one test
+  ahead, and doesn't know what tests cost.
 
 ## The code
 
-site/src/rules has the rules, with no state or views. state.stet holds the saved board and what's
-derived from it, words.stet turns findings into sentences, and views/ draws them.
+site/src/rules has the rules, with no state or views, and draft.stet has the editor's. state.stet
+holds the saved board and what's derived from it, words.stet turns findings into sentences, and
+views/ draws them. proofs/ has what `stet prove` saved from its longer searches.
 
 The page uses Stet's look, sortable, undo, dialog, tabs, menus, toasts, tooltips, shortcuts, uploads
 and icons. It leaves out these parts:
