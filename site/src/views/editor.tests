@@ -1,5 +1,5 @@
 import json
-import test_tabs { css, open_tab, role }
+import test_tabs { BrowserTab, css, open_tab, role }
 import ../rules/samples { board_of }
 import ../visiting { findings, names_in, storage_key, type_range }
 
@@ -163,4 +163,24 @@ test "once the board has been replaced, the name of the concept that has the id 
   tab.type("Name", "A")
   tab.click("Save")
   expect tab.texts(css("form [role=alert]")) == ["Another concept has that name."]
+}
+
+// Both tabs edit the note and the temperature of Twin heat pipes, and the second saves first.
+fn edit_in_both(first: BrowserTab, second: BrowserTab) {
+  first.click("Revise Twin heat pipes")
+  first.type("Note", "Ask the supplier.")
+  first.type("Best temperature", "80")
+  second.click("Revise Twin heat pipes")
+  second.type("Note", "Dries out when tilted.")
+  second.type("Worst temperature", "87")
+  second.click("Save")
+}
+
+test "Save alone doesn't replace a note or a range that another tab has saved" {
+  (first, second) = (open_tab("/"), open_tab("/"))
+  edit_in_both(first, second)
+  first.click("Save")
+  expect second.texts(css("#concept-0 :is(.note, .figure)"))[..2]
+    == ["Dries out when tilted.", "81–87 °C"]
+  expect findings(second, 8).is_empty() and first.value("Note") == "Ask the supplier."
 }
