@@ -116,6 +116,13 @@ pub fn Draft.save_to(self, edit board: Board) -> ignorable Int? {
       }
   }
 
+  // The harm would be to wipe out work that the person saving has never seen.
+  claim if names.are_clear((old board).concepts)
+      and @original is some(was)
+      and @concept_on(old board) is some(now) {
+    board.concepts.get(now.id) is some(saved) and keeps_changes(saved, was, now)
+  }
+
   estimate = try @estimate()
   (name, note) = (@name_on(board), unicode.trim(@note))
   if @original is some(was) and @concept_on(board) is some(now) {
@@ -125,6 +132,17 @@ pub fn Draft.save_to(self, edit board: Board) -> ignorable Int? {
   } else {
     board.add(name, note, estimate)
   }
+}
+
+// Whatever has changed since the editor opened is still there.
+spec fn keeps_changes(saved: Concept, was: Concept, now: Concept) -> Bool {
+  (now.name == was.name or saved.name == now.name)
+    and (now.note == was.note or saved.note == now.note)
+    and (now.estimate.stage == was.estimate.stage or saved.estimate.stage == now.estimate.stage)
+    and every m: Measure {
+      latest = now.figures().range(m)
+      latest == was.figures().range(m) or saved.figures().range(m) == latest
+    }
 }
 
 // Each part that was typed over is saved as it was typed, and the rest keep their latest values.
