@@ -34,8 +34,10 @@ pub fn TypedRange.problem(self) -> Text? {
 }
 
 // `original` is the concept as it was when the editor opened. There's a range for each measure.
+// `may_replace` is another tab's version of it, which the person has seen and agreed to save over.
 pub data Draft {
   original: Concept? = none,
+  may_replace: Concept? = none,
   name: Text = "",
   note: Text = "",
   stage: Stage = :sketched,
@@ -62,7 +64,7 @@ pub fn Draft.for_concept(concept: Concept) -> Draft {
 
 pub fn Draft.has_typing(self) -> Bool {
   untouched = @original.map(Draft.for_concept) else Draft {}
-  self != Draft { ..untouched, stage: @stage }
+  self != Draft { ..untouched, stage: @stage, may_replace: @may_replace }
 }
 
 pub fn Draft.estimate(self) -> Estimate? {
@@ -92,14 +94,55 @@ pub fn Draft.name_problem(self, board: Board) -> Text? {
   if names.is_free(name, board.concepts, own_id) { none } else { "Another concept has that name." }
 }
 
+// What another tab has saved in a part of the concept that has been edited differently here.
+pub type Clash = name(Text) | note(Text) | stage(Stage) | range(Measure, Range)
+
+pub fn Draft.clashes(self, board: Board) -> List<Clash> {
+  claim if @concept_on(board) is none or @concept_on(board) == @original { result.is_empty() }
+  claim if @original is some(was)
+      and @concept_on(board) is some(now)
+      and @estimate() is some(typed) {
+    result.has(:name(now.name)) == is_clash(was.name[..], unicode.trim(@name), now.name[..])
+      and result.has(:note(now.note)) == is_clash(was.note[..], unicode.trim(@note), now.note[..])
+      and result.has(:stage(now.estimate.stage))
+        == is_clash(was.estimate.stage, @stage, now.estimate.stage)
+      and every m: Measure {
+        result.has(:range(m, now.figures().range(m)))
+          == is_clash(was.figures().range(m), typed.figures.range(m), now.figures().range(m))
+      }
+  }
+
+  (some(was), some(now), some(typed)) = (@original, @concept_on(board), @estimate()) else return []
+  var found = List<Clash>()
+  if is_clash(was.name[..], unicode.trim(@name), now.name[..]) { found.push(:name(now.name)) }
+  if is_clash(was.note[..], unicode.trim(@note), now.note[..]) { found.push(:note(now.note)) }
+  if is_clash(was.estimate.stage, @stage, now.estimate.stage) {
+    found.push(:stage(now.estimate.stage))
+  }
+
+  measures = Measure.all.filter(
+    m => is_clash(was.figures().range(m), typed.figures.range(m), now.figures().range(m))
+  )
+  found + measures.map(m => Clash.range(m, now.figures().range(m)))
+}
+
+fn is_clash<T: Equal>(was: T, typed: T, now: T) -> Bool {
+  typed != was and now != was and typed != now
+}
+
+fn Draft.needs_consent(self, board: Board) -> Bool {
+  not @clashes(board).is_empty() and @may_replace != @concept_on(board)
+}
+
 // Another tab may have changed the concept since the editor opened. So this only writes the parts
-// that were edited, and adds the concept again if it has gone.
+// that were edited, and adds the concept again if it has gone. Returns none if it saves nothing.
 pub fn Draft.save_to(self, edit board: Board) -> ignorable Int? {
   claim no_rejection_outlives_a_revision((old board).concepts, board.concepts)
   claim if names.are_clear((old board).concepts) { names.are_clear(board.concepts) }
-  claim if @estimate() is none { result is none and identical(board, old board) }
-  claim if @estimate() is some(typed) {
-    result is some(id)
+  claim (result is none) == (@estimate() is none or @needs_consent(old board))
+  claim if result is none { identical(board, old board) }
+  claim if result is some(id) {
+    @estimate() is some(typed)
       and board.concepts.get(id) is some(saved)
       and (@name_problem(old board) is not none or saved.name == @name_on(old board))
       and if @original is some(was) and @concept_on(old board) is some(now) {
@@ -119,11 +162,13 @@ pub fn Draft.save_to(self, edit board: Board) -> ignorable Int? {
   // The harm would be to wipe out work that the person saving has never seen.
   claim if names.are_clear((old board).concepts)
       and @original is some(was)
-      and @concept_on(old board) is some(now) {
+      and @concept_on(old board) is some(now)
+      and @may_replace != now {
     board.concepts.get(now.id) is some(saved) and keeps_changes(saved, was, now)
   }
 
   estimate = try @estimate()
+  if @needs_consent(board) { return none }
   (name, note) = (@name_on(board), unicode.trim(@note))
   if @original is some(was) and @concept_on(board) is some(now) {
     board.describe(now.id, name, merge(was.note, "{note}", now.note))
@@ -226,7 +271,7 @@ pub data Effect { standing: Standing, is_reopened: Bool }
 // Lists the concepts that saving would give a new verdict.
 pub fn Draft.effects(self, board: Board) -> List<Effect> {
   var after = copy board
-  @save_to(edit after)
+  Draft { ..self, may_replace: @concept_on(board) }.save_to(edit after)
   changed_verdicts(board, after)
 }
 

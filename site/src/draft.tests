@@ -39,3 +39,10 @@ test "the preview doesn't wait for a name" {
   expect effects.map(it => "{it.standing.concept.name} {it.standing.verdict().name}")
     == ["A beaten", "Unnamed contender"]
 }
+
+test "making the same edit in two tabs isn't a clash" {
+  var board = board_of(["1 1 1 1"])
+  typed = Draft { ..Draft.for_concept(board.concepts[0]), name: " Foam", stage: :measured }
+  expect typed.save_to(edit board) == 0
+  expect typed.save_to(edit board) == 0
+}

@@ -15,6 +15,7 @@ type Step =
   | type_name(tab: Tab, name: Small)
   | type_range(tab: Tab, measure: Small, best: Small, width: Small)
   | choose_stage(tab: Tab, stage: Stage)
+  | agree_to_replace(tab: Tab)
   | save(tab: Tab)
   | delete(tab: Tab)
   | drop_all_beaten
@@ -52,6 +53,7 @@ test "a rejection lasts exactly as long as its grounds, and every board can be o
         worst: "{best + width}",
       }
       :choose_stage(tab, stage) => drafts[tab].stage = stage
+      :agree_to_replace(tab) => drafts[tab].may_replace = drafts[tab].concept_on(board)
       :save(tab) => { drafts[tab].save_to(edit board) }
       :delete(tab) => drafts[tab].delete_from(edit board)
       :drop_all_beaten => for standing in standings(copy board) {

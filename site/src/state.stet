@@ -36,14 +36,14 @@ tested claim names.first_unclear(@current.concepts) is none
 pub fn scale_of(measure: Measure) -> Scale { @scales[Int(measure)] }
 
 // Saves a change to the board, as one step for Undo.
-pub fn change(make_change: pure fn(edit Board)) {
-  before = @saved.change(it => {
+pub fn change<R: Owned>(make_change: pure fn(edit Board) -> R) -> ignorable R {
+  (before, outcome) = @saved.change(it => {
     unchanged = copy it
-    make_change(edit it)
-    unchanged
+    (unchanged, make_change(edit it))
   })
 
   if before != @current { @history.record(before) }
+  outcome
 }
 
 pub fn undo() {

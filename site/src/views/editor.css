@@ -22,6 +22,9 @@ h2 { overflow-wrap: anywhere; }
 .trail li { display: grid; grid-template-columns: 4rem 1fr 6rem; align-items: center; gap: 0.5rem; margin: 0; }
 .trail li:not(:last-child) { --concept-tone: var(--faded-tone); color: var(--muted-foreground); }
 
+.clashes { display: grid; gap: 0.4rem; overflow-wrap: anywhere; }
+.clashes :is(p, ul) { margin: 0; }
+
 .effects { display: grid; gap: 0.4rem; padding: 0.7rem 0.9rem; border-radius: var(--radius); background: var(--muted); }
 .effects h3 { margin: 0; font-size: 0.85rem; }
 .effects p { display: flex; flex-wrap: wrap; align-items: center; gap: 0.5rem; margin: 0; }

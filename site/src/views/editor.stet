@@ -1,7 +1,7 @@
 // The dialog in which a concept is added or revised.
 import widgets/dialog
 import widgets/toasts
-import ../draft { Draft, TypedRange }
+import ../draft { Clash, Draft, TypedRange }
 import ../rules/concept { Concept, Stage }
 import ../rules/figures { Measure }
 import ../scale { Scale }
@@ -65,7 +65,7 @@ view Form(edit typed: Draft) {
     }
 
     finished = copy @typed
-    state.change(it => finished.save_to(edit it))
+    if state.change(it => finished.save_to(edit it)) is none { return Window.focus("may-replace") }
     @open_draft = none
   }
 
@@ -98,6 +98,7 @@ view Form(edit typed: Draft) {
         shows_problem={@shows_problems}
       />
     }
+    <Clashes typed={edit @typed}/>
     <Effects typed={@typed}/>
     <footer>
       if @typed.original is not none {
@@ -163,6 +164,39 @@ view Trail(concept: Concept, measure: Measure, ends: TypedRange) {
       </li>
     }
   </ol>
+}
+
+// The box is ticked for one version of the concept, so it clears if that changes again.
+view Clashes(edit typed: Draft) {
+  live clashes = @typed.clashes(state.current)
+  live latest = @typed.concept_on(state.current)
+
+  if not @clashes.is_empty() {
+    <section class="alert warning clashes" role="alert">
+      <p>"Another tab has changed what you're editing. It saved:"</p>
+      <ul>
+        for at, clash in @clashes key at { <li>{describe(clash)}</li> }
+      </ul>
+      <label>
+        <input
+          type="checkbox"
+          id="may-replace"
+          checked={@typed.may_replace == @latest}
+          on.change={@typed.may_replace = if checked { @latest } else { none }}
+        />
+        "Replace that with mine"
+      </label>
+    </section>
+  }
+}
+
+fn describe(clash: Clash) -> Text {
+  match clash {
+    :name(name) => "Name: {name}"
+    :note(note) => if note.is_empty() { "No note" } else { "Note: {note}" }
+    :stage(stage) => "Stage: {stage.label}"
+    :range(measure, range) => "{measure.label}: {words.range(measure, range)}"
+  }
 }
 
 view Effects(typed: Draft) {

@@ -1,7 +1,8 @@
 import json
 import test_tabs { BrowserTab, css, open_tab, role }
+import ../rules/concept { Estimate }
 import ../rules/samples { board_of }
-import ../visiting { findings, names_in, storage_key, type_range }
+import ../visiting { findings, names_in, open_with, storage_key, type_range }
 
 with test_tabs
 
@@ -183,4 +184,32 @@ test "Save alone doesn't replace a note or a range that another tab has saved" {
   expect second.texts(css("#concept-0 :is(.note, .figure)"))[..2]
     == ["Dries out when tilted.", "81–87 °C"]
   expect findings(second, 8).is_empty() and first.value("Note") == "Ask the supplier."
+}
+
+test "the editor shows what another tab saved, and replaces it once that's agreed" {
+  (first, second) = (open_tab("/"), open_tab("/"))
+  edit_in_both(first, second)
+  expect first.texts(css(".clashes li"))
+    == ["Note: Dries out when tilted.", "Temperature: 81–87 °C"]
+  expect first.texts(css(".effects .name")) == ["Skived copper block", "Pin fin array"]
+  first.click("Replace that with mine")
+  first.click("Save")
+  expect second.texts(css("#concept-0 :is(.note, .figure)"))[..2]
+    == ["Ask the supplier.", "80–82 °C"]
+}
+
+test "agreeing to replace one change doesn't cover the next, even if that hasn't been heard of" {
+  var board = board_of(["1 1 1 1"])
+  tab = open_with(board)
+  tab.click("Revise A")
+  tab.type("Name", "Foam")
+  tab.type("Stage", "Simulated")
+  board.describe(0, "Fins", "")
+  tab.store(:unsent, storage_key, json.encode(board))
+  tab.click("Replace that with mine")
+  board.revise(0, Estimate { ..board.concepts[0].estimate, stage: :measured })
+  tab.store(:unsent, storage_key, json.encode(board), is_heard: each(true, false))
+  tab.click("Save")
+  expect tab.texts(css(".clashes li")) == ["Name: Fins", "Stage: Measured"]
+  expect tab.is_focused("Replace that with mine") and not tab.is_checked("Replace that with mine")
 }
