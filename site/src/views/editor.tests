@@ -213,3 +213,25 @@ test "agreeing to replace one change doesn't cover the next, even if that hasn't
   expect tab.texts(css(".clashes li")) == ["Name: Fins", "Stage: Measured"]
   expect tab.is_focused("Replace that with mine") and not tab.is_checked("Replace that with mine")
 }
+
+test "Save and Delete spare another board's concept that has the same id and name" {
+  tab = open_with(board_of(["70-80 30 50 5"]))
+  tab.click("Revise A")
+  tab.type("Best temperature", "75")
+  tab.store(:unsent, storage_key, json.encode(board_of(["10 10 10 10"])))
+  tab.click(each("Delete", "Save"))
+  expect tab.texts(css(".concept .figure")) == ["10 °C", "10 dBA", "10 g", "$10"]
+}
+
+test "Save and Delete still find a concept after another tab's Undo" {
+  (first, second) = (open_tab("/"), open_tab("/"))
+  second.click("Revise Piezo jets")
+  second.type("Name", "Jets")
+  type_range(second, "cost", "15", "16")
+  second.click("Save")
+  first.click("Revise Jets")
+  second.click("Undo")
+  (button, left) = each(("Save", 3), ("Delete", 2))
+  first.click(button)
+  expect names_in(first, "sketched").size == left
+}
