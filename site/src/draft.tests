@@ -1,6 +1,6 @@
 import ./example
 import ./rules/figures { Amount, Hundredths }
-import ./rules/samples { board_of }
+import ./rules/samples { Small, board_of }
 
 test "a draft isn't saved over a different concept that has taken its id" {
   var typed = Draft.for_concept(example.laptop().in_order()[0])
@@ -45,4 +45,34 @@ test "making the same edit in two tabs isn't a clash" {
   typed = Draft { ..Draft.for_concept(board.concepts[0]), name: " Foam", stage: :measured }
   expect typed.save_to(edit board) == 0
   expect typed.save_to(edit board) == 0
+}
+
+data Edit { name: Small, estimate: Estimate? }
+
+// Each version of a board that has one concept, from its first estimate through each edit.
+fn versions(first: Estimate, edits: [Edit]) -> List<Board> {
+  var board = Board()
+  board.add("Idea 0", "", first)
+  var all: List<Board> = [board]
+  for change in edits {
+    board.describe(0, "Idea {change.name}", "")
+    if change.estimate is some(estimate) { board.revise(0, estimate) }
+    all.push(board)
+  }
+
+  all
+}
+
+// Undo, Redo or a file can put any version in place of any other.
+test "a draft finds every version of its concept, and no version of another" (
+  first: Estimate,
+  other_first: Estimate,
+  edits: [Edit; 3],
+) {
+  (ours, theirs) = (versions(first, edits), versions(other_first, edits))
+  for opened_on in ours {
+    typed = Draft.for_concept(opened_on.concepts[0])
+    expect ours.all(board => typed.concept_on(board) == board.concepts[0])
+    expect first == other_first or theirs.all(board => typed.concept_on(board) is none)
+  }
 }
