@@ -50,8 +50,8 @@ These are proved, in site/src/rules and site/src/draft.stet.
   estimate, and every other rejection, as it was.
 - The editor's Save stores the ranges, stage and note that were edited, and keeps the latest values
   of the rest. It reopens the concept's rejections exactly when its estimate changes, and does
-  nothing if a range is invalid. Delete removes just the concept that's being edited. Recognizing
-  that concept after another tab has changed it, or replaced the board, is only tested.
+  nothing if a range is invalid. Delete removes just the concept that's being edited. The editor
+  knows that concept by its id and its first estimate, which no change to a board alters.
 - Save never replaces a name, note, stage or range that another tab has saved meanwhile, unless the
   person has agreed to that. Showing them what they'd replace is only tested.
 - The preview lists exactly the verdicts that differ between two boards. That it's given the boards

@@ -223,20 +223,19 @@ pub fn Draft.delete_from(self, edit board: Board) {
 }
 
 // The concept that's being edited, as it is now. If the whole board has been replaced, its id may
-// belong to a different one.
+// belong to a different one, so it's known by its first estimate too, which nothing changes.
 pub fn Draft.concept_on(self, board: Board) -> Concept? {
   claim if result is some(found) {
     @original?.id == found.id and board.concepts.get(found.id) == found
   }
 
-  claim if @original is some(opened) and board.concepts.get(opened.id) == opened {
-    result == opened
+  claim if @original is some(opened) and board.concepts.get(opened.id) is some(there) {
+    (result is not none) == (there.first_estimate() == opened.first_estimate())
   }
 
   was = try @original
   now = try board.concepts.get(was.id)
-  is_same = now.name == was.name or now.estimate == was.estimate or now.earlier.has(was.estimate)
-  if is_same { now } else { none }
+  if now.first_estimate() == was.first_estimate() { now } else { none }
 }
 
 fn Draft.name_on(self, board: Board) -> Text {

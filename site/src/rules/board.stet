@@ -27,6 +27,12 @@ pub type Board {
   claim every method {
     if names.are_clear((old self).concepts) { names.are_clear(@concepts) }
   }
+  // An open editor knows its concept by this.
+  claim every method {
+    every id, was in (old self).concepts {
+      if @concepts.get(id) is some(now) { now.first_estimate() == was.first_estimate() }
+    }
+  }
 
 pub Board is Json
 

@@ -30,4 +30,6 @@ pub data Concept is Json {
 
 pub fn Concept.figures(self) -> Figures { @estimate.figures }
 
+pub fn Concept.first_estimate(self) -> Estimate { @earlier.first() else @estimate }
+
 pub fn Concept.is_dropped(self) -> Bool { @status is :dropped(_) }
