@@ -2,7 +2,7 @@ import json
 import test_tabs { BrowserTab, css, open_tab }
 import ../example
 import ../rules/samples { board_of }
-import ../visiting { findings, names_in, open_with, storage_key }
+import ../visiting { enter, findings, names_in, open_with, storage_key }
 
 with test_tabs
 
@@ -79,6 +79,15 @@ test "a file or the example doesn't replace work without asking either" {
   answer = each("Cancel", "Replace")
   tab.click(answer)
   expect tab.count(css(".concept")) == if answer == "Cancel" { 1 } else { 9 }
+}
+
+test "requirements aren't replaced without asking, though there are no concepts yet" {
+  tab = open_tab("/")
+  tab.click("start your own")
+  enter(tab, "Cost limit", "25")
+  tab.click("More")
+  tab.click("Load the example")
+  expect tab.is_visible("Replace this board?")
 }
 
 test "each view of an empty board says so" {
