@@ -1,6 +1,7 @@
 import json
 import test_tabs { BrowserTab, css, open_tab }
 import ../example
+import ../rules/figures { Measure }
 import ../rules/samples { board_of }
 import ../visiting { enter, findings, names_in, open_with, storage_key }
 
@@ -88,6 +89,26 @@ test "requirements aren't replaced without asking, though there are no concepts 
   tab.click("More")
   tab.click("Load the example")
   expect tab.is_visible("Replace this board?")
+}
+
+test "each way of replacing a board asks exactly when something has been entered on it" {
+  (has_concept, limited) = (each(false, true), Measure.all.get(each(0..=4)))
+  var board = if has_concept { board_of(["1 1 1 1"]) } else { board_of([]) }
+  if limited is some(measure) { board.set_limit(measure, 0) }
+  tab = open_with(board)
+  way = each("Start an empty board", "Load the example", "Open a file")
+  if way == "Open a file" {
+    choose_file(tab, json.encode(example.laptop()).bytes)
+  } else {
+    tab.click("More")
+    tab.click(way)
+  }
+
+  has_work = has_concept or limited is not none
+  expect tab.is_visible("Replace this board?") == has_work
+  if has_work {
+    expect tab.stored(:unsent, storage_key) == json.encode(board)
+  }
 }
 
 test "each view of an empty board says so" {
