@@ -55,6 +55,8 @@ pub fn Board.new() -> Board {
   Board { concepts: Map(), requirements: Requirements {}, order: [], next_id: 0 }
 }
 
+pub fn Board.is_blank(self) -> Bool { @concepts.is_empty() and @requirements == Requirements {} }
+
 // Here and in `describe`, a name that's blank or taken gives way to one that's free.
 pub fn Board.add(edit self, name: Str, note: Str, estimate: Estimate) -> ignorable Int {
   claim @concepts.get(result) is some(now)

@@ -14,8 +14,8 @@ import ../state
 live is_example = state.current == example.laptop()
 
 fn offer_to_replace(next: Board) {
-  has_work = not (@is_example or state.current.concepts.is_empty())
-  detail = "Undo can bring this one back, but only until the page is reloaded."
+  has_work = not (@is_example or state.current.is_blank())
+  detail = "Undo can bring this one back, until the page is reloaded or another tab makes a change."
   if has_work
       and not await dialog.confirm("Replace this board?", detail: detail, accept: "Replace") {
     return
