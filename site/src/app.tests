@@ -1,6 +1,7 @@
+import json
 import test_tabs { css, open_tab }
 import ./rules/samples { board_of }
-import ./visiting { enter, findings, names_in, open_with }
+import ./visiting { enter, findings, names_in, open_with, storage_key }
 
 with test_tabs
 
@@ -102,6 +103,14 @@ test "Undo can't erase what another tab has done" {
   enter(second, "Cost limit", "25")
   expect first.value("Cost limit") == "25" and first.is_disabled("Undo")
   expect names_in(second, "dropped").size == 2
+}
+
+test "Undo can't erase a save that this tab hasn't heard of yet" {
+  tab = open_tab("/")
+  enter(tab, "Cost limit", "25")
+  tab.store(:unsent, storage_key, json.encode(board_of(["1 1 1 1"])), is_heard: false)
+  tab.click("Undo")
+  expect names_in(tab, "sketched") == ["A"]
 }
 
 test "every view fits a phone, even with a very long name" {
