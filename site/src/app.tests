@@ -113,6 +113,23 @@ test "Undo can't erase a save that this tab hasn't heard of yet" {
   expect names_in(tab, "sketched") == ["A"]
 }
 
+test "no run of changes, Undo and Redo loses what another tab has saved" {
+  tab = open_with(board_of([]))
+  for limit in ["1", "2"] { enter(tab, "Cost limit", limit) }
+  tab.click("Undo")
+  tab.store(:unsent, storage_key, json.encode(board_of(["1 1 1 1"])), is_heard: each(false, true))
+  for step in 0..3 {
+    button = each("Undo", "Redo", "Change")
+    if button == "Change" {
+      enter(tab, "Noise limit", "{step}")
+    } else if tab.is_enabled(button) {
+      tab.click(button)
+    }
+
+    expect names_in(tab, "sketched") == ["A"]
+  }
+}
+
 test "every view fits a phone, even with a very long name" {
   var board = board_of(["70-80 30 50 5", "75-99999 40 60 6", "60 50 50 5"])
   board.describe(0, "Heatsink".repeat(12), "")
