@@ -130,6 +130,16 @@ test "no run of changes, Undo and Redo loses what another tab has saved" {
   }
 }
 
+test "Undo and Redo work while the browser's storage is full" {
+  tab = open_with(board_of([]))
+  tab.set_storage_full(true)
+  for limit in ["1", "2"] { enter(tab, "Cost limit", limit) }
+  tab.click("Undo")
+  expect tab.value("Cost limit") == "1"
+  tab.click("Redo")
+  expect tab.value("Cost limit") == "2"
+}
+
 test "every view fits a phone, even with a very long name" {
   var board = board_of(["70-80 30 50 5", "75-99999 40 60 6", "60 50 50 5"])
   board.describe(0, "Heatsink".repeat(12), "")

@@ -46,12 +46,15 @@ pub fn change<R: Owned>(make_change: pure fn(edit Board) -> R) -> ignorable R {
   outcome
 }
 
+// These two read the board again first, since news of another tab's save may still be on its way.
 pub fn undo() {
+  @saved.read_again()
   var restored = copy @current
   if @history.undo(edit restored) { @saved.set(restored) }
 }
 
 pub fn redo() {
+  @saved.read_again()
   var restored = copy @current
   if @history.redo(edit restored) { @saved.set(restored) }
 }
