@@ -140,6 +140,31 @@ test "Undo and Redo work while the browser's storage is full" {
   expect tab.value("Cost limit") == "2"
 }
 
+test "the browser asks before a reload loses typing, and not once that's saved" {
+  tab = open_tab("/")
+  field = each("Name", "Note", "Worst cost", "Cost limit")
+  if field != "Cost limit" { tab.click("Revise Piezo jets") }
+  tab.type(field, "2")
+  tab.press("5")
+  expect tab.value(field) == "25"
+  is_saved = each(false, true)
+  if is_saved { tab.press("enter") }
+  tab.reload()
+  expect tab.browser_messages().has("Leave site?") == not is_saved
+}
+
+test "the browser asks before a reload loses changes that it couldn't store" {
+  tab = open_tab("/")
+  tab.set_storage_full(true)
+  enter(tab, "Cost limit", "25")
+  is_still_full = each(true, false)
+  tab.set_storage_full(is_still_full)
+  enter(tab, "Noise limit", "50")
+  tab.reload()
+  expect tab.browser_messages().has("Leave site?") == is_still_full
+  expect is_still_full or tab.value("Cost limit") == "25"
+}
+
 test "every view fits a phone, even with a very long name" {
   var board = board_of(["70-80 30 50 5", "75-99999 40 60 6", "60 50 50 5"])
   board.describe(0, "Heatsink".repeat(12), "")
