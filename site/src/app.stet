@@ -13,6 +13,7 @@ import ./views/limits { Limits }
 import ./views/matchups { Matchups }
 import ./views/navigation { Tab }
 import ./views/next_test { NextTest }
+import ./views/parts { AskBeforeLeaving }
 import ./views/range_map { RangeMap }
 
 type Shortcut = add | undo | redo
@@ -58,6 +59,7 @@ view Page() {
       }
     </tabs.Panel>
     <Editor/>
+    <AskBeforeLeaving has_unsaved_work={state.has_failed_to_save}/>
     <dialog.ConfirmDialog/>
     <toasts.ToastList/>
     <tooltips.Tooltips/>

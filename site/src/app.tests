@@ -88,6 +88,16 @@ test "a limit can be tightened or cleared, and a mistyped one changes nothing" {
   expect findings(tab, 7).is_empty()
 }
 
+test "a limit is saved on leaving its field, and the field then follows the board" {
+  tab = open_tab("/")
+  tab.type("Cost limit", "25")
+  tab.press("tab")
+  tab.focus("Cost limit")
+  for key in ["end", "0", "backspace"] { tab.press(key) }
+  tab.click("Undo")
+  expect tab.value("Cost limit") == "18"
+}
+
 test "Undo and Redo step through the changes" {
   tab = open_tab("/")
   tab.click("Drop Pin fin array")

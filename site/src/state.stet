@@ -24,6 +24,7 @@ live saved = storage.slot(
 
 pub live current = @saved.value
 pub live is_unreadable = @saved.is_unreadable
+pub live has_failed_to_save = @saved.has_failed
 pub live standings = standing.standings(@current)
 pub live running = standing.in_running(@standings)
 pub live pairings = contests.pair_up(@running)

@@ -7,7 +7,7 @@ import ../rules/figures { Measure }
 import ../scale { Scale }
 import ../state
 import ../words
-import ./parts { MeasureIcon, Named, RangeBar, VerdictBadge }
+import ./parts { AskBeforeLeaving, MeasureIcon, Named, RangeBar, VerdictBadge }
 
 var open_draft: Draft? = none
 
@@ -50,6 +50,7 @@ pub view Editor() {
     <dialog.Dialog class="editor" aria-labelledby="editor-title" on.close={close_with_care()}>
       <Form typed={edit typed}/>
     </dialog.Dialog>
+    <AskBeforeLeaving has_unsaved_work={typed.has_typing()}/>
   }
 }
 

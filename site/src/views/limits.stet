@@ -3,7 +3,7 @@ import widgets/toasts
 import ../rules/figures { Measure, read_amount }
 import ../state
 import ../words
-import ./parts { MeasureIcon }
+import ./parts { AskBeforeLeaving, MeasureIcon }
 
 pub view Limits() {
   <section class="panel">
@@ -15,6 +15,7 @@ pub view Limits() {
 }
 
 view Limit(measure: Measure) {
+  var typing: Text? = none
   live shown =
     state.current.requirements.limit(measure).map(it => words.number(measure, it)) else ""
 
@@ -25,12 +26,18 @@ view Limit(measure: Measure) {
         aria-label="{measure.label} limit"
         inputmode="decimal"
         placeholder="No limit"
-        value={@shown}
-        on.change={set_limit(measure, value)}
+        value={@typing else @shown}
+        on.input={@typing = value}
+        on.blur={@typing = none}
+        on.change={
+          @typing = none
+          set_limit(measure, value)
+        }
       />
       <span>{measure.unit}</span>
     </div>
   </label>
+  <AskBeforeLeaving has_unsaved_work={@typing is some(text) and text != @shown}/>
 }
 
 fn set_limit(measure: Measure, typed: Str) {

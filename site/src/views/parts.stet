@@ -1,10 +1,20 @@
 // Small pieces that several views draw.
 import icons { Icon }
+import router
 import ../rules/concept { Concept }
 import ../rules/figures { Measure, Range }
 import ../rules/standing { Verdict }
 import ../scale { Scale }
 import ../words
+
+// Has the browser ask before a reload, or before the tab is closed.
+pub view AskBeforeLeaving(has_unsaved_work: Bool) {
+  task ask {
+    run while has_unsaved_work
+
+    await router.ask_before_leaving("Leave without saving?")
+  }
+}
 
 // Stepping by the golden angle gives neighboring concepts very different colors.
 pub fn hue(id: Int) -> Int { (230 + id % 360 * 137) % 360 }
