@@ -55,3 +55,9 @@ test "neither way in takes an unfair rejection, a bad range or a wrong id" {
   expect read_saved(text) is none
   expect read_file(text) fails FileProblem.not_a_board
 }
+
+test "a file that leaves no id for another concept is refused" {
+  text =
+    written_with(["Idea", "Fins", "Foam"]).replace(`"next_id":3`, `"next_id":9223372036854775807`)
+  expect read_file(text) fails FileProblem.not_a_board
+}
