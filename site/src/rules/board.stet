@@ -57,6 +57,9 @@ pub fn Board.new() -> Board {
 
 pub fn Board.is_blank(self) -> Bool { @concepts.is_empty() and @requirements == Requirements {} }
 
+// Nobody could use up half of the ids, so only a damaged board has fewer than that left.
+pub fn Board.has_spare_ids(self) -> Bool { @next_id <= Int.max_value() / 2 }
+
 // Here and in `describe`, a name that's blank or taken gives way to one that's free.
 pub fn Board.add(edit self, name: Str, note: Str, estimate: Estimate) -> ignorable Int {
   claim @concepts.get(result) is some(now)

@@ -7,7 +7,7 @@ pub type FileProblem = not_a_board | blank_name | repeated_name(Text)
 
 // A file is held to the same rule on names as the editor is.
 pub fn read_file(text: Str) -> Board {
-  claim if succeeds { names.are_clear(result.concepts) }
+  claim if succeeds { names.are_clear(result.concepts) and result.has_spare_ids() }
   claim if json.try_decode<Board>(text) is some(written) and names.are_clear(written.concepts) {
     succeeds and result == written
   } else {
