@@ -61,8 +61,9 @@ These are proved, in site/src/rules and site/src/draft.stet.
 
 - No name is blank, and no two are the same, on a board that's been read from a file or the browser,
   and every change keeps that so. Stet's `unicode.name_key` decides which names are the same.
-- A board file opens exactly when Stet's JSON reader accepts it and its names keep that rule. One
-  that's saved in the browser isn't refused for its names, and mending them changes nothing else.
+- A board file opens exactly when Stet's JSON reader accepts it, its names keep that rule and it has
+  ids to spare. One that's saved in the browser isn't refused for its names, and mending them changes
+  nothing else.
 
 **Contests and tests**
 

@@ -8,13 +8,16 @@ pub type FileProblem = not_a_board | blank_name | repeated_name(Text)
 // A file is held to the same rule on names as the editor is.
 pub fn read_file(text: Str) -> Board {
   claim if succeeds { names.are_clear(result.concepts) and result.has_spare_ids() }
-  claim if json.try_decode<Board>(text) is some(written) and names.are_clear(written.concepts) {
+  claim if json.try_decode<Board>(text) is some(written)
+      and names.are_clear(written.concepts)
+      and written.has_spare_ids() {
     succeeds and result == written
   } else {
     fails
   }
 
   opened = json.try_decode<Board>(text) else fail FileProblem.not_a_board
+  if not opened.has_spare_ids() { fail FileProblem.not_a_board }
   name = names.first_unclear(opened.concepts) else return opened
   fail if names.is_blank(name) { FileProblem.blank_name } else { FileProblem.repeated_name(name) }
 }
