@@ -127,3 +127,10 @@ test "a saved board that can't be read is reported" {
   tab.store(:unsent, storage_key, "damaged")
   expect tab.is_visible("The board that was saved in this browser couldn't be read.")
 }
+
+test "a saved board that can't be read can be downloaded" {
+  tab = open_tab("/")
+  tab.store(:unsent, storage_key, "damaged")
+  tab.click("Download it")
+  expect tab.downloads()[0].text() == "damaged"
+}
