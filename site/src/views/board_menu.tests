@@ -134,3 +134,22 @@ test "a saved board that can't be read can be downloaded" {
   tab.click("Download it")
   expect tab.downloads()[0].text() == "damaged"
 }
+
+test "an unreadable board stays on offer, whatever is done, until it's discarded" {
+  tab = open_tab("/")
+  tab.store(:unsent, storage_key, "damaged")
+  tab.click(each("Restore Skived copper block", "start your own", "Board"))
+  if tab.is_enabled("Undo") and each(false, true) { tab.click("Undo") }
+  if each(false, true) { tab.reload() }
+  tab.click("Discard it")
+  tab.click("Cancel")
+  tab.click("Download it")
+  expect tab.downloads()[0].text() == "damaged"
+
+  cards = tab.texts(css(".concept"))
+  tab.click("Discard it")
+  tab.click("Discard")
+  expect not tab.is_visible("Download it")
+  tab.reload()
+  expect not tab.is_visible("Download it") and tab.texts(css(".concept")) == cards
+}
