@@ -30,9 +30,19 @@ action start_from(next: Board) {
   await offer_to_replace(next)
 }
 
-action open_file(file: File) {
-  skip if running
+var chosen_file: File? = none
 
+// This can't be an action of the file button, or `dialog.confirm` takes the page to have moved on
+// once a file is chosen, and declines its own question.
+task open_chosen_file {
+  restart on @chosen_file
+
+  file = copy @chosen_file else return
+  await open_file(file)
+  @chosen_file = none
+}
+
+fn open_file(file: File) {
   text = await Files.read_text(file) else ""
   opened = reading.read_file(text) catch problem {
     return toasts.show("{why_refused(problem)}, so nothing was changed.", kind: :error)
@@ -60,7 +70,7 @@ pub view BoardMenu() {
     data-tip="Open a board"
     accept=".json"
     multiple={false}
-    on.files={for file in value { open_file(file) }}
+    on.files={@chosen_file = value.first()}
   >
     <Icon name={icons.folder_open}/>
   </uploads.FileButton>

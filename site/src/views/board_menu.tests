@@ -82,6 +82,16 @@ test "a file or the example doesn't replace work without asking either" {
   expect tab.count(css(".concept")) == if answer == "Cancel" { 1 } else { 9 }
 }
 
+test "a file can be chosen again, after it's been refused or declined" {
+  tab = open_with(board_of(["1 1 1 1"]))
+  choose_file(tab, "damaged".bytes)
+  for (answer, cards) in [("Cancel", 1), ("Replace", 9)] {
+    choose_file(tab, json.encode(example.laptop()).bytes)
+    tab.click(answer)
+    expect tab.count(css(".concept")) == cards
+  }
+}
+
 test "requirements aren't replaced without asking, though there are no concepts yet" {
   tab = open_tab("/")
   tab.click("start your own")
