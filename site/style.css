@@ -33,6 +33,7 @@ main {
 .masthead h1 { margin: 0; font-size: 1.4rem; }
 .masthead p { margin: 0; }
 .tools { display: flex; gap: 0.25rem; margin-inline-start: auto; }
+.unreadable { display: flex; flex-wrap: wrap; align-items: center; gap: 0.5rem; }
 .example-notice { margin: -0.3rem 0; font-size: 0.85rem; }
 
 .overview { display: grid; grid-template-columns: repeat(auto-fit, minmax(min(32rem, 100%), 1fr)); gap: 1rem; }

@@ -11,19 +11,28 @@ import ./rules/reading
 import ./rules/standing
 import ./scale { Scale }
 
+const board_key = "cooling-funnel"
+
 pub var history = versions.History<Board>.new(max_steps: 200)
 
 // Another tab's change clears the history, or Undo would erase that tab's work.
 live saved = storage.slot(
-  "cooling-funnel",
+  board_key,
   example.laptop(),
   from_text: reading.read_saved,
   area: :unsent,
   on.outside_change: @history.clear(),
 )
 
+// A slot moves text that it couldn't read to this key, when it next saves.
+const set_aside_key = "{board_key}.unread"
+
+live set_aside = storage.slot<Text>(set_aside_key, "", from_text: as_written, area: :unsent)
+
+fn as_written(text: Str) -> Text? { text }
+
 pub live current = @saved.value
-pub live is_unreadable = @saved.is_unreadable
+pub live has_unreadable = @saved.is_unreadable or @set_aside.found is not none
 pub live has_failed_to_save = @saved.has_failed
 pub live standings = standing.standings(@current)
 pub live running = standing.in_running(@standings)
@@ -58,4 +67,16 @@ pub fn redo() {
   @saved.read_again()
   var restored = copy @current
   if @history.redo(edit restored) { @saved.set(restored) }
+}
+
+fn unreadable_key() -> Text { if @saved.is_unreadable { board_key } else { set_aside_key } }
+
+pub fn unreadable_text() -> Text? {
+  @saved.read_again()
+  Storage.get(:unsent, unreadable_key())
+}
+
+// Does nothing unless this is still the text that's there.
+pub fn discard_unreadable(text: Str) {
+  if unreadable_text() == text { _ = Storage.set(:unsent, unreadable_key(), none) }
 }

@@ -63,6 +63,26 @@ fn download() {
   Files.download(File([json.encode(state.current)], "cooling-funnel.json"))
 }
 
+fn download_unreadable() {
+  text = state.unreadable_text() else return
+  Files.download(File([text], "cooling-funnel-unreadable.json"))
+}
+
+action discard_unreadable() {
+  skip if running
+
+  text = state.unreadable_text() else return
+  question = "Discard the board that couldn't be read?"
+  if await dialog.confirm(
+    question,
+    detail: "This can't be undone.",
+    accept: "Discard",
+    is_destructive: true,
+  ) {
+    state.discard_unreadable(text)
+  }
+}
+
 pub view BoardMenu() {
   <uploads.FileButton
     class="ghost icon"
@@ -83,10 +103,12 @@ pub view BoardMenu() {
 }
 
 pub view ExampleNotice() {
-  if state.is_unreadable {
-    <p class="alert warning" role="alert">
-      "The board that was saved in this browser couldn't be read."
-    </p>
+  if state.has_unreadable {
+    <div class="alert warning unreadable" role="alert">
+      <span>"The board that was saved in this browser couldn't be read."</span>
+      <button class="small" on.click={download_unreadable()}>"Download it"</button>
+      <button class="small" on.click={discard_unreadable()}>"Discard it"</button>
+    </div>
   }
   if @is_example {
     <p class="example-notice muted">
