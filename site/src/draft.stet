@@ -239,8 +239,11 @@ pub fn Draft.concept_on(self, board: Board) -> Concept? {
 }
 
 fn Draft.name_on(self, board: Board) -> Text {
-  claim result == unicode.trim(@name)
-    or (@original?.name == unicode.trim(@name) and @concept_on(board)?.name == result)
+  claim if @original?.name == unicode.trim(@name) and @concept_on(board) is some(latest) {
+    result == latest.name
+  } else {
+    result == unicode.trim(@name)
+  }
 
   typed: Text = unicode.trim(@name)
   if @original is some(was) and @concept_on(board) is some(now) {

@@ -69,7 +69,9 @@ pub fn redo() {
   if @history.redo(edit restored) { @saved.set(restored) }
 }
 
-fn unreadable_key() -> Text { if @saved.is_unreadable { board_key } else { set_aside_key } }
+fn unreadable_key() -> Text {
+  if @saved.is_unreadable { board_key } else { set_aside_key }
+}
 
 pub fn unreadable_text() -> Text? {
   @saved.read_again()

@@ -180,9 +180,7 @@ pub fn Board.describe(edit self, id: Int, name: Str, note: Str) {
 pub fn Board.mend_names(edit self) {
   claim names.are_clear(@concepts)
   claim if names.are_clear(old @concepts) { identical(self, old self) }
-  claim has_same_settings(old self, self) and every id: Int {
-    @concepts.get(id).map(without_name) == (old @concepts).get(id).map(without_name)
-  }
+  claim differ_only_in_names(old self, self)
 
   if names.first_unclear(@concepts) is none { return }
   ids = @concepts.keys().sorted_by(id => -id)
@@ -197,6 +195,12 @@ pub fn Board.mend_names(edit self) {
 
     name = names.nearest_free(@concepts[id].name, @concepts, id)
     @concepts[id].name = name
+  }
+}
+
+pub spec fn differ_only_in_names(before: Board, after: Board) -> Bool {
+  has_same_settings(before, after) and every id: Int {
+    after.concepts.get(id).map(without_name) == before.concepts.get(id).map(without_name)
   }
 }
 

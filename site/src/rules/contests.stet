@@ -89,10 +89,15 @@ pub type Contest {
   claim could_beat(@leader.figures(), @trailer.figures())
   claim @is_two_way == could_beat(@trailer.figures(), @leader.figures())
   claim @open == open_measures(@leader.figures(), @trailer.figures()) and @open.has(@key_measure)
+  claim @total_doubt == doubt_in_all(@leader.figures(), @trailer.figures())
   claim every m in @open {
     doubt(@leader.figures(), @trailer.figures(), m)
       <= doubt(@leader.figures(), @trailer.figures(), @key_measure)
   }
+
+spec fn doubt_in_all(rival: Figures, concept: Figures) -> Int {
+  open_measures(rival, concept).sum(m => doubt(rival, concept, m))
+}
 
 pub fn Contest.key_concept(self) -> Concept {
   spec key_range = result.figures().range(@key_measure)
@@ -143,6 +148,9 @@ spec fn is_pair(pair: (Concept, Concept), a: Concept, b: Concept) -> Bool {
 fn contest_between(first: Concept, second: Concept) -> Contest? {
   claim (result is not none) == is_undecided(first, second)
   claim if result is some(contest) { is_pair((contest.leader, contest.trailer), first, second) }
+  claim if result is some(contest) and contest.is_two_way {
+    contest.total_doubt <= doubt_in_all(contest.trailer.figures(), contest.leader.figures())
+  }
 
   either_way = [contest_led_by(first, second), contest_led_by(second, first)]
   either_way.filter_map(it => it).min_by(it => it.total_doubt)

@@ -1,6 +1,6 @@
 // The two ways in which a board comes from outside. Either refuses one that breaks Board's claims.
 import json
-import ./board { Board }
+import ./board { Board, differ_only_in_names }
 import ./names
 
 pub type FileProblem = not_a_board | blank_name | repeated_name(Text)
@@ -29,6 +29,10 @@ pub fn read_saved(text: Str) -> Board? {
   claim if result is some(saved) { names.are_clear(saved.concepts) }
   claim if json.try_decode<Board>(text) is some(written) and names.are_clear(written.concepts) {
     result == written
+  }
+
+  claim if json.try_decode<Board>(text) is some(written) {
+    result is some(mended) and differ_only_in_names(written, mended)
   }
 
   var saved = try json.try_decode<Board>(text)
