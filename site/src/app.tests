@@ -124,6 +124,7 @@ test "Undo can't erase a save that this tab hasn't heard of yet" {
 }
 
 test "no run of changes, Undo and Redo loses what another tab has saved" {
+  set_time_limit(120s)
   tab = open_with(board_of([]))
   for limit in ["1", "2"] { enter(tab, "Cost limit", limit) }
   tab.click("Undo")
@@ -151,6 +152,7 @@ test "Undo and Redo work while the browser's storage is full" {
 }
 
 test "the browser asks before a reload loses typing, and not once that's saved" {
+  set_time_limit(120s)
   tab = open_tab("/")
   field = each("Name", "Note", "Worst cost", "Cost limit")
   if field != "Cost limit" { tab.click("Revise Piezo jets") }

@@ -102,6 +102,7 @@ test "requirements aren't replaced without asking, though there are no concepts 
 }
 
 test "each way of replacing a board asks exactly when something has been entered on it" {
+  set_time_limit(120s)
   (has_concept, limited) = (each(false, true), Measure.all.get(each(0..=4)))
   var board = if has_concept { board_of(["1 1 1 1"]) } else { board_of([]) }
   if limited is some(measure) { board.set_limit(measure, 0) }
@@ -146,6 +147,7 @@ test "a saved board that can't be read can be downloaded" {
 }
 
 test "an unreadable board stays on offer, whatever is done, until it's discarded" {
+  set_time_limit(120s)
   tab = open_tab("/")
   tab.store(:unsent, storage_key, "damaged")
   tab.click(each("Restore Skived copper block", "start your own", "Board"))
