@@ -9,6 +9,18 @@ Stet, whose pages are experimental, and it has only been tried in Chromium.
     stet test           # runs the tests, some of them in Chromium
     stet release        # writes the site to site/dist
 
+## Open questions for the owner
+
+- **Should a replaced board, or a deleted card, be kept for longer?** Only Undo brings it back, and
+  a reload or another tab's change clears that. The page could keep earlier boards.
+- **Should concepts have ids that are unique across boards?** An open editor takes another board's
+  concept for its own if the two have the same letter and exactly the same first estimate. Ruling
+  that out would change the saved format.
+- **Should the best test look further ahead?** A 1% chance of ruling something out comes before a
+  pair of tests that together would almost surely do it. A chance under 0.5% counts as none.
+- **Should a file and a saved board be treated alike?** A repeated name gets a file refused, but is
+  mended with no notice in a saved board. Both could be mended, with a notice.
+
 ## Using it
 
 The first visit opens an example with made-up figures.
@@ -23,6 +35,10 @@ The first visit opens an example with made-up figures.
 **Contests** names the figure that keeps each pair undecided, and lists the pairs that are real
 trade-offs. **Map** plots any two measures. The board is saved in the browser, and can be downloaded
 and opened as a file. N adds a concept, Ctrl+Z undoes and Ctrl+Shift+Z redoes.
+
+The page asks before it replaces a board that has your concepts or requirements, and the browser
+asks before you leave with anything unsaved. If the saved board can't be read, it's offered as a
+download until you discard it.
 
 ## The rules
 
@@ -45,12 +61,13 @@ These are proved, in site/src/rules and site/src/draft.stet.
 
 - A concept is only ever dropped while the rival it was dropped for is on the board and beats it.
   No change to a board, even one that's added later, keeps it dropped while either estimate changes.
+  Undo, Redo and opening a file put a whole board in place, with the rejections that it had.
 - Revising or deleting a rival reopens every concept that was dropped for it, and changes none of
   the others. Adding, dropping, restoring, renaming, setting a limit and rearranging leave every
   estimate, and every other rejection, as it was.
-- The editor's Save stores the ranges, stage and note that were edited, and keeps the latest values
-  of the rest. It reopens the concept's rejections exactly when its estimate changes, and does
-  nothing if a range is invalid. Delete removes just the concept that's being edited. The editor
+- The editor's Save stores the name, note, stage and ranges that were edited, and keeps the latest
+  values of the rest. It reopens the concept's rejections exactly when its estimate changes, and
+  does nothing if a range is invalid. Delete removes just the concept that's being edited. The editor
   knows that concept by its id and its first estimate, which no change to a board alters.
 - Save never replaces a name, note, stage or range that another tab has saved meanwhile, unless the
   person has agreed to that. Showing them what they'd replace is only tested.
@@ -70,7 +87,7 @@ These are proved, in site/src/rules and site/src/draft.stet.
 - Each pair in the running is listed exactly once. It's a contest if results within their ranges
   could have either beat the other, and otherwise a trade-off.
 - A contest's key figure is uncertain, and is the wider range on the measure that's most in doubt,
-  counted in whole thousandths. Which side leads when either could win is only tested.
+  counted in whole thousandths. If either side could win, the one that's nearer to winning leads.
 - Each threshold that's listed for a test, such as "at 77 °C or less, it beats Dual blowers", is
   exact. Any result falls under as many of them as there are concepts that it would rule out.
 - A test's payoff is that number averaged over all its possible results, to the nearest hundredth.
@@ -87,8 +104,11 @@ These are checked as the page runs:
 
 These are only tested:
 
-- That the page hands each rule the right board and lists, in state.stet and the views. After each
-  event in a page test, the board's names are checked too.
+- That the page hands each rule the right board and lists, in state.stet and the views. Its verdicts
+  and counts of contests are compared with a separate model, on generated boards. After each event
+  in a page test, the board's names are checked too.
+- That the page asks before work is lost, and that Undo and Redo spare another tab's work. A browser
+  has no lock on its storage, so of two saves within a few milliseconds, one may still be lost.
 - Reading a typed amount, and that a figure reads back as the editor showed it.
 - That a board reads back as it was saved, in generated sessions with two editors open at once.
 - All that the page draws and says, the order of its cards, and its forms, dragging and Undo.
