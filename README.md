@@ -9,18 +9,6 @@ Stet, whose pages are experimental, and it has only been tried in Chromium.
     stet test           # runs the tests, some of them in Chromium
     stet release        # writes the site to site/dist
 
-## Open questions for the owner
-
-- **Should a replaced board, or a deleted card, be kept for longer?** Only Undo brings it back, and
-  a reload or another tab's change clears that. The page could keep earlier boards.
-- **Should concepts have ids that are unique across boards?** An open editor takes another board's
-  concept for its own if the two have the same letter and exactly the same first estimate. Ruling
-  that out would change the saved format.
-- **Should the best test look further ahead?** A 1% chance of ruling something out comes before a
-  pair of tests that together would almost surely do it. A chance under 0.5% counts as none.
-- **Should a file and a saved board be treated alike?** A repeated name gets a file refused, but is
-  mended with no notice in a saved board. Both could be mended, with a notice.
-
 ## Using it
 
 The first visit opens an example with made-up figures.
@@ -39,6 +27,30 @@ and opened as a file. N adds a concept, Ctrl+Z undoes and Ctrl+Shift+Z redoes.
 The page asks before it replaces a board that has your concepts or requirements, and the browser
 asks before you leave with anything unsaved. If the saved board can't be read, it's offered as a
 download until you discard it.
+
+## The shortlist
+
+**Shortlist** helps to choose among the survivors. It takes three *rates*, the dollars that one °C,
+one dBA and one gram are worth, each as a range, and a number of *places* from 1 to 99. They belong
+to the board, as requirements do. Nothing is marked until all three rates are set.
+
+- A concept's *total* is its cost plus each other figure times its rate. One concept *outranks*
+  another if its total is strictly lower for all figures and rates within their ranges, with the
+  same rates for both. One is *safe* if it surely meets every requirement.
+- Only concepts in the running count. With N places, one is **Shortlisted** if it's safe and
+  outranks all but at most N − 1 of the others, **In reserve** if at least N safe ones outrank it,
+  and otherwise **Undecided**. Cards show the marks, and the editor lists those that Save would change.
+- The list runs from the lowest total at the middle of every range and rate, with ties to the concept
+  that was added first. Each later row shows the least and most by which its total could exceed the
+  first's, rounded outward to the cent.
+- An Undecided row names the requirements that it may miss, the concepts that outrank it but aren't
+  safe, and its *close rivals*: those not in reserve, where neither outranks the other. It says
+  which of those pairs results could settle.
+- The figure to test is the widest in dollars, at the top of its rate, among an Undecided concept's
+  figures that straddle a limit and the figures of close rivals that results could settle. Ties go
+  by the list's order, and then temperature, noise, weight and cost.
+- Rates and places never change a verdict, a contest or a rejection. Being outranked is no ground
+  for dropping a concept.
 
 ## The rules
 
@@ -133,6 +145,16 @@ These are only tested:
   value in the range is as likely as any other. Averages that round to the same hundredth tie. Ties
   go to the figure that's in more contests, and then to the earlier stage. This looks one test
   ahead, and doesn't know what tests cost.
+
+## Limits
+
+- Only Undo brings back a replaced board or a deleted card, and a reload or another tab's change
+  clears it.
+- An open editor takes another board's concept for its own if the two have the same letter and
+  exactly the same first estimate.
+- The best next test looks one test ahead, so a 1% chance of ruling something out comes before a
+  pair of tests that would almost surely do it. A chance under 0.5% counts as none.
+- A repeated name gets a file refused, but is mended with no notice in a saved board.
 
 ## The code
 
