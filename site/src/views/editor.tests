@@ -2,7 +2,7 @@ import json
 import test_tabs { BrowserTab, css, open_tab, role }
 import ../rules/concept { Estimate }
 import ../rules/samples { board_of }
-import ../visiting { findings, names_in, open_with, storage_key, type_range }
+import ../visiting { enter, findings, names_in, open_with, storage_key, type_range }
 
 with test_tabs
 
@@ -234,4 +234,26 @@ test "Save and Delete still find a concept after another tab's Undo" {
   (button, left) = each(("Save", 3), ("Delete", 2))
   first.click(button)
   expect names_in(first, "sketched").size == left
+}
+
+fn do_overlap(tab: BrowserTab, first: Str, second: Str) -> Bool {
+  (a, b) = (tab.bounding_box(first), tab.bounding_box(second))
+  a.x < b.x + b.width and b.x < a.x + a.width and a.y < b.y + b.height and b.y < a.y + a.height
+}
+
+test "notices don't cover the editor's buttons, however many there are" {
+  set_time_limit(120s)
+  (width, height) = each((1280, 720), (1024, 600), (360, 640))
+  tab = open_tab("/")
+  tab.resize(width, height)
+  tab.set_storage_full(true)
+  tab.click("Drop Pin fin array")
+  for length in 1..=each(0, 6) { enter(tab, "Cost limit", "x".repeat(length)) }
+  tab.press_in("Revise Twin heat pipes", "enter")
+  for button in ["Delete", "Cancel", "Save"] {
+    tab.focus(button)
+    expect tab.has_text(css(".toasts"), "Dropped Pin fin array.")
+    expect not do_overlap(tab, css(".toasts"), button)
+    expect not do_overlap(tab, css("#notices"), button)
+  }
 }
