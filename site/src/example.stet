@@ -9,6 +9,9 @@ pub fn laptop() -> Board {
   example.set_limit(:noise, 42)
   example.set_limit(:weight, 120)
   example.set_limit(:cost, 18)
+  example.set_rate(:temperature, range((0.4, 0.6)))
+  example.set_rate(:noise, range((0.8, 1.2)))
+  example.set_rate(:weight, range((0.08, 0.12)))
 
   pipes = add(edit example, "Twin heat pipes", "Two flattened 6 mm pipes into one fin stack.", [
     estimate(:sketched, (76, 88), (36, 42), (80, 105), (8, 12)),

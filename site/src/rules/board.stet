@@ -2,13 +2,16 @@
 import json { Json }
 import ./beating { beats }
 import ./concept { Concept, Estimate }
-import ./figures { Amount, Measure }
+import ./figures { Amount, Measure, Range }
 import ./names
+import ./rates { Places, Rate, Rates }
 import ./requirements { Requirements }
 
 pub type Board {
   pub readonly concepts: Map<Int, Concept>,
   pub readonly requirements: Requirements,
+  pub readonly rates: Rates = Rates {},
+  pub readonly places: Places = 1,
   order: List<Int>,
   next_id: Int,
 }
@@ -55,7 +58,9 @@ pub fn Board.new() -> Board {
   Board { concepts: Map(), requirements: Requirements {}, order: [], next_id: 0 }
 }
 
-pub fn Board.is_blank(self) -> Bool { @concepts.is_empty() and @requirements == Requirements {} }
+pub fn Board.is_blank(self) -> Bool {
+  @concepts.is_empty() and @requirements == Requirements {} and @rates == Rates {} and @places == 1
+}
 
 // Nobody could use up half of the ids, so only a damaged board has fewer than that left.
 pub fn Board.has_spare_ids(self) -> Bool { @next_id <= Int.max_value() / 2 }
@@ -142,7 +147,10 @@ pub spec fn others_are_untouched(before: Board, after: Board, id: Int) -> Bool {
 }
 
 spec fn has_same_settings(before: Board, after: Board) -> Bool {
-  after.requirements == before.requirements and after.order == before.order
+  after.requirements == before.requirements
+    and after.rates == before.rates
+    and after.places == before.places
+    and after.order == before.order
 }
 
 fn reopen_rejections(edit concepts: Map<Int, Concept>, rival: Concept) {
@@ -214,6 +222,22 @@ pub fn Board.set_limit(edit self, measure: Measure, limit: Amount?) {
   claim identical(self, Board { ..old self, requirements: @requirements })
 
   @requirements.set(measure, limit)
+}
+
+pub fn Board.set_rate(edit self, rate: Rate, range: Range?) {
+  claim every r: Rate {
+    @rates.range(r) == if r == rate { range } else { (old @rates).range(r) }
+  }
+
+  claim identical(self, Board { ..old self, rates: @rates })
+
+  @rates.set(rate, range)
+}
+
+pub fn Board.set_places(edit self, places: Places) {
+  claim identical(self, Board { ..old self, places })
+
+  @places = places
 }
 
 pub fn Board.arrange(edit self, ids: [Int]) {

@@ -1,4 +1,5 @@
-import ./samples { board_of }
+import ./rates { Rates }
+import ./samples { board_of, four_survivors, old_file }
 
 // B is dropped for A. The names are put into the text, as they would be by editing a file.
 fn written_with(new_names: [Str]) -> Text {
@@ -59,5 +60,27 @@ test "neither way in takes an unfair rejection, a bad range or a wrong id" {
 test "a file that leaves no id for another concept is refused" {
   text =
     written_with(["Idea", "Fins", "Foam"]).replace(`"next_id":3`, `"next_id":9223372036854775807`)
+  expect read_file(text) fails FileProblem.not_a_board
+}
+
+test "a board from before the shortlist opens with one place and no rates" {
+  opened = read_file(old_file)
+  expect opened.places == 1 and opened.rates == Rates {} and opened.concepts.size == 2
+  expect read_saved(old_file) == opened
+}
+
+test "rates and places read back, unless a rate is from high to low or the places are out of range" {
+  var board = four_survivors()
+  board.set_places(99)
+  expect read_file(json.encode(board)) == board
+  (sound, damaged) = each(
+    (`"best":0.40,"worst":0.60`, `"best":0.60,"worst":0.40`),
+    (`"best":0.40`, `"best":-0.40`),
+    (`"places":99`, `"places":0`),
+    (`"places":99`, `"places":1.5`),
+    (`"places":99`, `"places":100`),
+  )
+  text = json.encode(board).replace(sound, damaged)
+  expect read_saved(text) is none
   expect read_file(text) fails FileProblem.not_a_board
 }

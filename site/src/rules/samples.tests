@@ -1,6 +1,6 @@
 // Short ways for tests to write figures and boards.
 import ./board { Board }
-import ./concept { Estimate }
+import ./concept { Estimate, Stage }
 import ./figures { Amount, Figures, Hundredths, Range, read_amount }
 
 fn amount(text: Str) -> Amount { read_amount(text) else panic("not an amount") }
@@ -51,3 +51,38 @@ pub fn board_of(figures: [Str]) -> Board {
 
   board
 }
+
+pub fn set_rates(edit board: Board, temperature: Str, noise: Str, weight: Str) {
+  board.set_rate(:temperature, range(temperature))
+  board.set_rate(:noise, range(noise))
+  board.set_rate(:weight, range(weight))
+}
+
+// Four trade-offs with one place between them. Piezo has the lowest total, but may be too hot.
+pub fn four_survivors() -> Board {
+  var board = Board()
+  for (name, stage, figures) in [
+    ("Pipes", Stage.measured, "80-82 39 92 9-10"),
+    ("Chamber", Stage.simulated, "74-76 37 100 14"),
+    ("Piezo", Stage.sketched, "86-90 30 60 10"),
+    ("Blowers", Stage.measured, "77 41 110 13"),
+  ] {
+    board.add(name, "", Estimate { stage, figures: ranges(figures) })
+  }
+
+  board.set_limit(:temperature, 88)
+  set_rates(edit board, "0.40-0.60", "1", "0.10")
+  board
+}
+
+// The page wrote this before it had a shortlist. A is ready, and beats B.
+pub const old_file =
+  `{"concepts":[[0,{"id":0,"name":"A","note":"","estimate":{"stage":"measured","figures":{`
+    + `"temperature":{"best":80.00,"worst":82.00},"noise":{"best":1.00,"worst":1.00},`
+    + `"weight":{"best":1.00,"worst":1.00},"cost":{"best":1.00,"worst":1.00}}},`
+    + `"earlier":[],"status":"in_play"}],`
+    + `[1,{"id":1,"name":"B","note":"","estimate":{"stage":"sketched","figures":{`
+    + `"temperature":{"best":85.00,"worst":90.00},"noise":{"best":1.00,"worst":1.00},`
+    + `"weight":{"best":1.00,"worst":1.00},"cost":{"best":1.00,"worst":1.00}}},`
+    + `"earlier":[],"status":"in_play"}]],`
+    + `"requirements":{"temperature":88.00},"order":[],"next_id":2}`

@@ -2,7 +2,7 @@ import json
 import test_tabs { BrowserTab, css, open_tab }
 import ../example
 import ../rules/figures { Measure }
-import ../rules/samples { board_of }
+import ../rules/samples { board_of, range }
 import ../visiting { enter, findings, names_in, open_with, storage_key }
 
 with test_tabs
@@ -96,6 +96,15 @@ test "requirements aren't replaced without asking, though there are no concepts 
   tab = open_tab("/")
   tab.click("start your own")
   enter(tab, "Cost limit", "25")
+  tab.click("More")
+  tab.click("Load the example")
+  expect tab.is_visible("Replace this board?")
+}
+
+test "a rate or the places alone count as work" {
+  var board = board_of([])
+  if each(true, false) { board.set_rate(:noise, range("0")) } else { board.set_places(2) }
+  tab = open_with(board)
   tab.click("More")
   tab.click("Load the example")
   expect tab.is_visible("Replace this board?")
