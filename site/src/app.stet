@@ -15,6 +15,7 @@ import ./views/navigation { Tab }
 import ./views/next_test { NextTest }
 import ./views/parts { AskBeforeLeaving }
 import ./views/range_map { RangeMap }
+import ./views/shortlisting { Shortlisting }
 
 type Shortcut = add | undo | redo
 
@@ -56,6 +57,7 @@ view Page() {
         :board => <Columns/>
         :contests => <Matchups/>
         :map => <RangeMap/>
+        :shortlist => <Shortlisting/>
       }
     </tabs.Panel>
     <Editor/>

@@ -9,6 +9,10 @@ import ./words
 
 pub data TypedRange { best: Text = "", worst: Text = "" }
 
+pub fn TypedRange.of(measure: Measure, range: Range) -> TypedRange {
+  TypedRange { best: words.number(measure, range.best), worst: words.number(measure, range.worst) }
+}
+
 pub fn TypedRange.range(self) -> Range? {
   claim if read_amount(@best) is some(low) and read_amount(@worst) is some(high) and low <= high {
     result is some(range) and range.best == low and range.worst == high
@@ -21,16 +25,31 @@ pub fn TypedRange.range(self) -> Range? {
 }
 
 pub fn TypedRange.problem(self) -> Text? {
-  if @range() is not none { return none }
-  if @best.is_blank() or @worst.is_blank() {
-    return "Give a best and a worst case. They can be the same."
-  }
+  @explain(
+    "Give a best and a worst case. They can be the same.",
+    "Lower is better, so the best case can't be above the worst.",
+  )
+}
 
+// A rate is checked as a figure is, except that leaving both ends blank clears it.
+pub fn TypedRange.rate_problem(self) -> Text? {
+  claim (result is none) == (@range() is not none or (@best.is_blank() and @worst.is_blank()))
+
+  if @best.is_blank() and @worst.is_blank() { return none }
+  @explain(
+    "Give a low and a high end, which can be the same, or clear both.",
+    "The low end can't be above the high end.",
+  )
+}
+
+fn TypedRange.explain(self, if_blank: Text, if_reversed: Text) -> Text? {
+  if @range() is not none { return none }
+  if @best.is_blank() or @worst.is_blank() { return if_blank }
   if read_amount(@best) is none or read_amount(@worst) is none {
     return "Each must be {words.amount_rule}."
   }
 
-  "Lower is better, so the best case can't be above the worst."
+  if_reversed
 }
 
 // `original` is the concept as it was when the editor opened. There's a range for each measure.
@@ -45,14 +64,7 @@ pub data Draft {
 }
 
 pub fn Draft.for_concept(concept: Concept) -> Draft {
-  ranges = Measure.all.map(measure => {
-    range = concept.figures().range(measure)
-    TypedRange {
-      best: words.number(measure, range.best),
-      worst: words.number(measure, range.worst),
-    }
-  })
-
+  ranges = Measure.all.map(measure => TypedRange.of(measure, concept.figures().range(measure)))
   Draft {
     original: concept,
     name: concept.name,

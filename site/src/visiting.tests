@@ -26,3 +26,20 @@ pub fn type_range(tab: BrowserTab, measure: Str, best: Str, worst: Str) {
   tab.type("Best {measure}", best)
   tab.type("Worst {measure}", worst)
 }
+
+pub fn open_shortlist(board: Board) -> BrowserTab {
+  tab = open_with(board)
+  tab.click("Shortlist")
+  tab
+}
+
+pub fn enter_rate(tab: BrowserTab, rate: Str, low: Str, high: Str) {
+  tab.type("Low {rate} rate", low)
+  enter(tab, "High {rate} rate", high)
+}
+
+pub fn rates_shown(tab: BrowserTab) -> List<Text> {
+  ["temperature", "noise", "weight"].map(
+    rate => tab.value("Low {rate} rate") + " to " + tab.value("High {rate} rate")
+  )
+}

@@ -5,6 +5,7 @@ pub table Tab | label: Str {
   board       | "Board"
   contests    | "Contests"
   map         | "Map"
+  shortlist   | "Shortlist"
 }
 
 pub var tab = Tab.board

@@ -1,0 +1,93 @@
+import json
+import test_tabs { BrowserTab, css, open_tab }
+import ../rules/samples { board_of, four_survivors, range }
+import ../visiting { enter, enter_rate, open_shortlist, rates_shown, storage_key }
+
+with test_tabs
+
+const at_first: List<Text> = ["0.40 to 0.60", "1 to 1", "0.10 to 0.10"]
+
+test "rates and places are saved, and each is one step for Undo" {
+  tab = open_shortlist(four_survivors())
+  enter_rate(tab, "temperature", ".7", " 0.8")
+  enter(tab, "Places", "99")
+  expect rates_shown(tab)[0] == "0.70 to 0.80" and tab.value("Places") == "99"
+  tab.click("Undo")
+  expect rates_shown(tab)[0] == "0.70 to 0.80" and tab.value("Places") == "1"
+  tab.click("Undo")
+  expect rates_shown(tab) == at_first and tab.is_disabled("Undo")
+}
+
+test "a rate is saved on leaving both of its fields, and not between them" {
+  tab = open_shortlist(four_survivors())
+  tab.type("Low temperature rate", "0.50")
+  tab.press("tab")
+  expect tab.is_focused("High temperature rate") and tab.is_disabled("Undo")
+  tab.type("High temperature rate", "0.55")
+  tab.click("Board")
+  tab.reload()
+  tab.click("Shortlist")
+  expect rates_shown(tab)[0] == "0.50 to 0.55"
+}
+
+test "a bad rate is refused with a reason, and changes nothing" {
+  (low, high, reason) = each(
+    ("0.60", "0.40", "The low end can't be above the high end."),
+    ("0.50", "", "Give a low and a high end, which can be the same, or clear both."),
+    ("0.005", "1", "Each must be a number from 0 to 99999 with up to two decimals, such as 12.75."),
+  )
+  tab = open_shortlist(four_survivors())
+  enter_rate(tab, "temperature", low, high)
+  expect tab.texts(css("#settings [role=alert]")) == ["Not saved. {reason}"]
+  expect tab.stored(:unsent, storage_key) == json.encode(four_survivors())
+  if each(true, false) {
+    tab.press("escape")
+    expect rates_shown(tab) == at_first
+  } else {
+    tab.click("Clear rates")
+    expect rates_shown(tab)[0] == " to "
+  }
+
+  expect tab.count(css("#settings [role=alert]")) == 0
+}
+
+test "bad places are refused with a reason, and change nothing" {
+  tab = open_shortlist(four_survivors())
+  enter(tab, "Places", each("0", "1.5", "100", ""))
+  expect tab.has_text(css(".toast"), "must be a whole number from 1 to 99")
+  expect tab.value("Places") == "1" and tab.is_disabled("Undo")
+}
+
+test "rates can be cleared one at a time, or all in one step" {
+  tab = open_shortlist(four_survivors())
+  enter_rate(tab, "noise", "", " ")
+  expect rates_shown(tab) == ["0.40 to 0.60", " to ", "0.10 to 0.10"]
+  tab.click("Clear rates")
+  expect rates_shown(tab) == [" to ", " to ", " to "] and tab.is_disabled("Clear rates")
+  tab.click("Undo")
+  expect rates_shown(tab) == ["0.40 to 0.60", " to ", "0.10 to 0.10"]
+}
+
+test "two tabs can change the settings at once" {
+  var board = four_survivors()
+  tab = open_shortlist(board)
+  tab.type("Low temperature rate", "0.45")
+  board.set_rate(:temperature, range("0.40-0.90"))
+  tab.store(:unsent, storage_key, json.encode(board))
+  board.set_rate(:noise, range("2"))
+  board.set_places(2)
+  tab.store(:unsent, storage_key, json.encode(board), is_heard: each(true, false))
+  tab.press("enter")
+  expect rates_shown(tab) == ["0.45 to 0.90", "2 to 2", "0.10 to 0.10"]
+  expect tab.value("Places") == "2"
+}
+
+test "the browser asks before a reload loses a setting that's being typed" {
+  tab = open_shortlist(four_survivors())
+  tab.type(each("High noise rate", "Places"), "2")
+  tab.press("5")
+  is_saved = each(false, true)
+  if is_saved { tab.press("enter") }
+  tab.reload()
+  expect tab.browser_messages().has("Leave site?") == not is_saved
+}
