@@ -19,8 +19,12 @@ pub fn Scale.across(board: Board, measure: Measure) -> Scale {
 }
 
 pub fn Scale.percent(self, amount: Amount) -> F64 {
-  if not @span.is_uncertain() { return 50.0 }
-  @margin + (100.0 - 2.0 * @margin) * F64(amount.units - @span.best.units) / F64(@span.width())
+  percent_between(amount, @span.best, @span.worst, @margin)
+}
+
+pub fn percent_between(value: Hundredths, low: Hundredths, high: Hundredths, margin: F64) -> F64 {
+  if low == high { return 50.0 }
+  margin + (100.0 - 2.0 * margin) * F64(value.units - low.units) / F64(high.units - low.units)
 }
 
 // Up to eight round amounts to label an axis with.

@@ -8,6 +8,7 @@ import ./rules/contests
 import ./rules/figures { Measure }
 import ./rules/names
 import ./rules/reading
+import ./rules/shortlist { Shortlist }
 import ./rules/standing
 import ./scale { Scale }
 
@@ -38,6 +39,7 @@ pub live standings = standing.standings(@current)
 pub live running = standing.in_running(@standings)
 pub live pairings = contests.pair_up(@running)
 pub live trials = advice.rank_trials(@running, @pairings.contests, @current.requirements)
+pub live shortlist = Shortlist.of(@current)
 live scales = Measure.all.map(measure => Scale.across(@current, measure))
 
 // The rules prove this of each way to make or change a board. This notices a way around them.

@@ -43,3 +43,9 @@ pub fn rates_shown(tab: BrowserTab) -> List<Text> {
     rate => tab.value("Low {rate} rate") + " to " + tab.value("High {rate} rate")
   )
 }
+
+// The shortlist's rows, as in "Pipes: Undecided".
+pub fn ranking(tab: BrowserTab) -> List<Text> {
+  (names, marks) = (tab.texts(css(".ranked h3 .name")), tab.texts(css(".ranked .mark")))
+  List.filled_by(names.size, at => "{names[at]}: {marks[at]}")
+}

@@ -2,8 +2,9 @@
 import ./rules/advice { Outcome, Trial }
 import ./rules/board { Board }
 import ./rules/contests { Contest }
-import ./rules/figures { Amount, Hundredths, Measure, Range }
+import ./rules/figures { Hundredths, Measure, Range }
 import ./rules/standing { Standing }
+import ./rules/totals { Excess }
 
 pub const amount_rule = "a number from 0 to 99999 with up to two decimals, such as 12.75"
 
@@ -13,7 +14,7 @@ pub fn letter(id: Int) -> Text {
   if id < 26 { "{initial}" } else { "{initial}{id / 26 + 1}" }
 }
 
-pub fn number(measure: Measure, value: Amount) -> Text {
+pub fn number(measure: Measure, value: Hundredths) -> Text {
   has_cents = measure == :cost and value.units % 100 != 0
   if has_cents { value.text() } else { value.text().without_trailing_zeros() }
 }
@@ -22,7 +23,7 @@ fn with_unit(measure: Measure, text: Str) -> Text {
   if measure == :cost { "{measure.unit}{text}" } else { "{text} {measure.unit}" }
 }
 
-pub fn amount(measure: Measure, value: Amount) -> Text {
+pub fn amount(measure: Measure, value: Hundredths) -> Text {
   with_unit(measure, number(measure, value))
 }
 
@@ -110,6 +111,15 @@ pub fn conclusion(standings: [Standing]) -> Text {
   text
 }
 
+// A row's total, beside the first row's. No later row is surely lower.
+pub fn excess(above: Excess) -> Text {
+  (least, most) = (amount(:cost, above.least.abs()), amount(:cost, above.most))
+  if above.least < 0 { return "From {least} less to {most} more" }
+  if above.most == 0 { return "The same total" }
+  if above.least == above.most { "{most} more" } else { "{least} to {most} more" }
+}
+
+expect excess(Excess { least: 123_456.5, most: 123_456.5 }) == "$123456.50 more"
 expect [0, 1, 99, 100].map(chance) == ["<1%", "1%", "99%", ">99%"]
 expect [0, 25, 26, 53].map(letter) == ["A", "Z", "A2", "B3"]
 expect range(:cost, Range { best: 9.4, worst: 10 }) == "$9.40–10"

@@ -2,8 +2,10 @@ import json
 import test_tabs { BrowserTab, css, open_tab }
 import ../example
 import ../rules/figures { Measure }
-import ../rules/samples { board_of, range }
-import ../visiting { enter, findings, names_in, open_with, storage_key }
+import ../rules/samples { board_of, four_survivors, old_file, range }
+import ../visiting {
+  enter, findings, names_in, open_shortlist, open_with, ranking, rates_shown, storage_key,
+}
 
 with test_tabs
 
@@ -20,6 +22,32 @@ test "a downloaded board opens in another browser" {
   other = open_tab("/", browser: "colleague")
   choose_file(other, tab.downloads()[0].body)
   expect findings(other, 8) == ["Dropped for Twin heat pipes."]
+}
+
+test "rates, places and marks outlast a reload, and go with a downloaded board" {
+  tab = open_shortlist(four_survivors())
+  places = each("1", "3")
+  enter(tab, "Places", places)
+  before = ranking(tab)
+  tab.click("More")
+  tab.click("Download this board")
+  other = open_tab("/", browser: "colleague")
+  choose_file(other, tab.downloads()[0].body)
+  tab.reload()
+  for it in [tab, other] {
+    it.click("Shortlist")
+    expect rates_shown(it) == ["0.40 to 0.60", "1 to 1", "0.10 to 0.10"]
+    expect it.value("Places") == places and ranking(it) == before
+  }
+}
+
+test "a file from before the shortlist has its verdicts, one place, no rates and no marks" {
+  tab = open_tab("/")
+  choose_file(tab, old_file.bytes)
+  expect tab.texts(css(".concept .badge")) == ["Beaten", "Ready to prototype"]
+  tab.click("Shortlist")
+  expect rates_shown(tab) == [" to ", " to ", " to "] and tab.value("Places") == "1"
+  expect ranking(tab).is_empty()
 }
 
 test "a file that isn't a board changes nothing" {

@@ -20,9 +20,8 @@
 }
 
 header, footer, .buttons { display: flex; flex-wrap: wrap; align-items: center; gap: 0.4rem; }
-header { justify-content: space-between; }
 footer { justify-content: end; }
-h3 { display: flex; margin: 0; font-size: 1rem; }
+h3 { display: flex; margin: 0 auto 0 0; font-size: 1rem; }
 .note { margin: 0; font-size: 0.85rem; overflow-wrap: anywhere; }
 
 dl {

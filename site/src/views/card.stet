@@ -7,7 +7,7 @@ import ../state
 import ../words
 import ./editor
 import ./navigation
-import ./parts { Named, RangeBar, VerdictBadge }
+import ./parts { MarkBadge, Named, RangeBar, VerdictBadge }
 
 pub view Card(standing: Standing) {
   concept = standing.concept
@@ -17,6 +17,7 @@ pub view Card(standing: Standing) {
     <header>
       <h3><Named concept={concept}/></h3>
       if verdict != :contender { <VerdictBadge verdict={verdict}/> }
+      if state.shortlist?.mark(concept) is some(mark) { <MarkBadge mark={mark}/> }
     </header>
     if not concept.note.is_empty() { <p class="note muted">{concept.note}</p> }
     <dl>

@@ -31,6 +31,13 @@
   background: var(--hatching);
 }
 
+.level { position: absolute; inset-block: -0.2rem; border-left: 1.5px solid var(--foreground); }
+
+/* A mark is outlined or solid, so that it isn't taken for a verdict. */
+.mark { background: none; box-shadow: inset 0 0 0 1px currentColor; color: var(--muted-foreground); }
+.mark[data-mark="undecided"] { color: var(--primary-text); }
+.mark[data-mark="shortlisted"] { background: var(--primary); box-shadow: none; color: var(--primary-foreground); }
+
 @media (prefers-reduced-motion: no-preference) {
   .bar, .over-limit { transition: left 0.25s, width 0.25s; }
 }

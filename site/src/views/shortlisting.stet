@@ -1,6 +1,60 @@
 // Which of the concepts in the running to build.
+import ../rules/concept { Concept }
+import ../rules/shortlist { Shortlist }
+import ../rules/totals { Excess }
+import ../state
+import ../words
+import ./parts { ExcessBar, MarkBadge, Named }
 import ./settings { Settings }
 
 pub view Shortlisting() {
-  <div class="stack"><Settings/></div>
+  <div class="stack">
+    <Settings/>
+    <section class="panel" id="shortlist">
+      <h2>
+        "Shortlist"
+        <small>
+          "Lowest total first. A total is the cost, plus each other figure times its rate."
+        </small>
+      </h2>
+      if state.shortlist is some(list) {
+        <Ranking list={list}/>
+      } else {
+        <p class="muted">"Give all three rates, and the concepts will be ranked and marked."</p>
+      }
+    </section>
+  </div>
+}
+
+view Ranking(list: Shortlist) {
+  live excesses = list.excesses()
+  live span = Excess {
+    least: min(@excesses.map(it => it.least).min() else 0, 0),
+    most: @excesses.map(it => it.most).max() else 0,
+  }
+
+  if list.running.is_empty() { <p class="muted">"No concept is in the running."</p> }
+  <ol>
+    for at, concept in list.running {
+      <Row list={list} concept={concept} excess={@excesses.get(at - 1)} span={@span}/>
+    }
+  </ol>
+}
+
+// The first row has no excess, since the others are measured from it.
+view Row(list: Shortlist, concept: Concept, excess: Excess?, span: Excess) {
+  <li class="ranked" id="ranked-{concept.id}">
+    <h3>
+      <Named concept={concept}/>
+      if list.mark(concept) is some(mark) { <MarkBadge mark={mark}/> }
+    </h3>
+    if excess is some(above) {
+      <ExcessBar id={concept.id} excess={above} span={span}/>
+      <p class="excess">{words.excess(above)}</p>
+    } else {
+      <p class="first muted">
+        "Lowest at the middle of every range. The rest are measured from it."
+      </p>
+    }
+  </li>
 }
