@@ -2,6 +2,7 @@
 import ./rules/advice { Outcome, Trial }
 import ./rules/board { Board }
 import ./rules/contests { Contest }
+import ./rules/doubts { Doubts, Remedy }
 import ./rules/figures { Hundredths, Measure, Range }
 import ./rules/standing { Standing }
 import ./rules/totals { Excess }
@@ -117,6 +118,36 @@ pub fn excess(above: Excess) -> Text {
   if above.least < 0 { return "From {least} less to {most} more" }
   if above.most == 0 { return "The same total" }
   if above.least == above.most { "{most} more" } else { "{least} to {most} more" }
+}
+
+// The reasons that a concept is undecided, a sentence for each.
+pub fn why_undecided(doubts: Doubts) -> List<Text> {
+  var sentences = List<Text>()
+  if not doubts.may_miss.is_empty() {
+    limits = if doubts.may_miss.size == 1 { "limit" } else { "limits" }
+    sentences.push("May miss the {measures(doubts.may_miss)} {limits}.")
+  }
+
+  above = doubts.unsafe_above.map(it => it.name)
+  if not above.is_empty() {
+    verb = if above.size == 1 { "isn't" } else { "aren't" }
+    sentences.push("Outranked by {list(above)}, which {verb} safe.")
+  }
+
+  for remedy in Remedy.all {
+    rivals = doubts.rivals.filter(it => it.remedy == remedy).map(it => it.concept.name)
+    if rivals.is_empty() { continue }
+    (noun, which) = if rivals.size == 1 { ("rival", "this") } else { ("rivals", "these") }
+    outlook = match remedy {
+      :results => "Results could settle {which}."
+      :narrower_rates => "Results can't settle {which}: it takes narrower rates."
+      :none_for_a_tie => "Results can't settle {which}: it's a tie."
+    }
+
+    sentences.push("Close {noun}: {list(rivals)}. {outlook}")
+  }
+
+  sentences
 }
 
 expect excess(Excess { least: 123_456.5, most: 123_456.5 }) == "$123456.50 more"

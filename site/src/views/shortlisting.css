@@ -13,6 +13,8 @@ ol { margin: 0; padding: 0; list-style: none; }
 h3 { display: flex; flex-wrap: wrap; align-items: center; gap: 0.3rem 0.6rem; font-size: 1rem; }
 .first { grid-column: 2 / -1; font-size: 0.85rem; }
 .excess { font-variant-numeric: tabular-nums; }
+.reasons { grid-column: 1 / -1; margin: 0; padding-inline-start: 2.1rem; list-style: none; font-size: 0.85rem; overflow-wrap: anywhere; }
+.reasons li { margin: 0; }
 
 @media (width < 56rem) {
   .ranked { grid-template-columns: minmax(0, 1fr); }

@@ -1,5 +1,6 @@
 // Which of the concepts in the running to build.
 import ../rules/concept { Concept }
+import ../rules/doubts { doubts_about }
 import ../rules/shortlist { Shortlist }
 import ../rules/totals { Excess }
 import ../state
@@ -55,6 +56,11 @@ view Row(list: Shortlist, concept: Concept, excess: Excess?, span: Excess) {
       <p class="first muted">
         "Lowest at the middle of every range. The rest are measured from it."
       </p>
+    }
+    if doubts_about(concept, list) is some(doubts) {
+      <ul class="reasons muted">
+        for reason in words.why_undecided(doubts) { <li>{reason}</li> }
+      </ul>
     }
   </li>
 }

@@ -98,3 +98,31 @@ test "the example has rates, and an empty list says so" {
   enter(tab, "Cost limit", "1")
   expect tab.is_visible("No concept is in the running.")
 }
+
+fn reasons(tab: BrowserTab, id: Int) -> List<Text> { tab.texts(css("#ranked-{id} .reasons li")) }
+
+test "each undecided concept says why, and no other does" {
+  tab = open_shortlist(four_survivors())
+  expect reasons(tab, 2) == ["May miss the temperature limit."]
+  for (id, rival) in [(0, "Chamber"), (1, "Pipes")] {
+    expect reasons(tab, id) == [
+      "Outranked by Piezo, which isn't safe.",
+      "Close rival: {rival}. Results could settle this.",
+    ]
+  }
+
+  expect reasons(tab, 3).is_empty()
+  enter(tab, "Places", "3")
+  expect reasons(tab, 0).is_empty()
+  expect reasons(tab, 3) == ["Outranked by Piezo, which isn't safe."]
+}
+
+test "close rivals are told apart by what could settle them" {
+  var board = board_of(["80 30 50 10", "80 30 50 10", "78 30 50 11", "82 30 50 9", "80 29 51 9-11"])
+  set_rates(edit board, "0.40-0.60", "1", "1")
+  expect reasons(open_shortlist(board), 0) == [
+    "Close rival: E. Results could settle this.",
+    "Close rivals: C and D. Results can't settle these: it takes narrower rates.",
+    "Close rival: B. Results can't settle this: it's a tie.",
+  ]
+}

@@ -1,0 +1,67 @@
+// Why a concept is undecided.
+import ./concept { Concept }
+import ./figures { Measure }
+import ./requirements { fit }
+import ./shortlist { Shortlist, Terms }
+import ./totals { most_excess, outranks }
+
+// What it would take for either of two close rivals to outrank the other.
+pub type Remedy = results | narrower_rates | none_for_a_tie
+
+pub fn remedy(first: Concept, second: Concept, terms: Terms) -> Remedy {
+  (ours, theirs, prices) = (first.figures(), second.figures(), terms.prices)
+  if outranks(ours.at_best(), theirs.at_worst(), prices)
+      or outranks(theirs.at_best(), ours.at_worst(), prices) {
+    return :results
+  }
+
+  is_tie = most_excess(ours, theirs, prices) == 0 and most_excess(theirs, ours, prices) == 0
+  if is_tie { :none_for_a_tie } else { :narrower_rates }
+}
+
+pub fn is_close_rival(rival: Concept, of: Concept, list: Shortlist) -> Bool {
+  rival.id != of.id
+    and list.mark(rival) != :in_reserve
+    and not list.terms.outranks(rival, of)
+    and not list.terms.outranks(of, rival)
+}
+
+pub data CloseRival { concept: Concept, remedy: Remedy }
+
+pub data Doubts { may_miss: List<Measure>, unsafe_above: List<Concept>, rivals: List<CloseRival> }
+
+pub fn doubts_about(concept: Concept, list: Shortlist) -> Doubts? {
+  claim (result is not none) == (list.mark(concept) == :undecided)
+  claim if result is some(doubts) {
+    every m: Measure {
+      doubts.may_miss.has(m)
+        == (fit(concept.figures().range(m), list.terms.requirements.limit(m)) == :may_miss)
+    }
+  }
+
+  claim if result is some(doubts) {
+    every it: Concept {
+      doubts.unsafe_above.has(it)
+        == (list.running.has(it) and list.terms.outranks(it, concept) and not list.terms.is_safe(it))
+    }
+  }
+
+  claim if result is some(doubts) {
+    every it: CloseRival {
+      doubts.rivals.has(it) == (list.running.has(it.concept)
+        and it.concept.id != concept.id
+        and list.mark(it.concept) != :in_reserve
+        and not (list.terms.outranks(it.concept, concept) or list.terms.outranks(concept, it.concept))
+        and it.remedy == remedy(concept, it.concept, list.terms))
+    }
+  }
+
+  if list.mark(concept) != :undecided { return none }
+  terms = list.terms
+  rivals = list.running.filter(it => is_close_rival(it, concept, list))
+  Doubts {
+    may_miss: terms.requirements.measures_that(:may_miss, concept.figures()),
+    unsafe_above: list.running.filter(it => terms.outranks(it, concept) and not terms.is_safe(it)),
+    rivals: rivals.map(it => CloseRival { concept: it, remedy: remedy(concept, it, terms) }),
+  }
+}
