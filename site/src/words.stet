@@ -1,11 +1,13 @@
 // How figures and findings are put into words.
 import ./rules/advice { Outcome, Trial }
 import ./rules/board { Board }
+import ./rules/concept { Concept }
 import ./rules/contests { Contest }
+import ./rules/deciding { Candidate }
 import ./rules/doubts { Doubts, Remedy }
 import ./rules/figures { Hundredths, Measure, Range }
 import ./rules/standing { Standing }
-import ./rules/totals { Excess }
+import ./rules/totals { Excess, Prices }
 
 pub const amount_rule = "a number from 0 to 99999 with up to two decimals, such as 12.75"
 
@@ -66,6 +68,10 @@ pub fn why_open(contest: Contest) -> Text {
   others = contest.open.filter(measure => measure != contest.key_measure)
   rest = if others.is_empty() { "" } else { ", and also by {measures(others)}" }
   "Kept open by the {contest.key_measure.name} of {contest.key_concept().name}{rest}."
+}
+
+pub fn test_title(concept: Concept, measure: Measure) -> Text {
+  "{concept.estimate.stage.next_test} the {measure.name} of {concept.name}"
 }
 
 pub fn why_test(trial: Trial) -> Text {
@@ -148,6 +154,11 @@ pub fn why_undecided(doubts: Doubts) -> List<Text> {
   }
 
   sentences
+}
+
+pub fn why_widest(chosen: Candidate, prices: Prices) -> Text {
+  (ends, worth) = (range(chosen.measure, chosen.range()), amount(:cost, chosen.dollars(prices)))
+  "Its range of {ends} is worth up to {worth}. No figure that keeps the shortlist open is worth more."
 }
 
 expect excess(Excess { least: 123_456.5, most: 123_456.5 }) == "$123456.50 more"

@@ -59,9 +59,13 @@ pub type Shortlist {
   }
 
 // Ids are given out in the order that concepts are added.
-spec fn may_precede(first: Concept, second: Concept, prices: Prices) -> Bool {
+pub spec fn may_precede(first: Concept, second: Concept, prices: Prices) -> Bool {
   (ours, theirs) = (middle_total(first.figures(), prices), middle_total(second.figures(), prices))
   ours < theirs or (ours == theirs and first.id <= second.id)
+}
+
+pub fn order_key(concept: Concept, prices: Prices) -> (Int, Int) {
+  (middle_total(concept.figures(), prices), concept.id)
 }
 
 pub fn Shortlist.of(board: Board) -> Shortlist? {
@@ -75,7 +79,7 @@ pub fn Shortlist.of(board: Board) -> Shortlist? {
 
   prices = try Prices.of(board.rates)
   terms = Terms { requirements: board.requirements, prices, places: board.places }
-  running = in_running(standings(board)).sorted_by(it => (middle_total(it.figures(), prices), it.id))
+  running = in_running(standings(board)).sorted_by(it => order_key(it, prices))
   Shortlist { terms, running, marks: Map.of(running, it => (it.id, terms.mark(it, running))) }
 }
 

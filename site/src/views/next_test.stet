@@ -59,9 +59,7 @@ view Recommendation(trial: Trial) {
 
   <h3>
     <Token id={concept.id}/>
-    <span class="title">
-      "{concept.estimate.stage.next_test} the {trial.measure.name} of {concept.name}"
-    </span>
+    <span class="title">{words.test_title(concept, trial.measure)}</span>
   </h3>
   <p class="muted reason">{words.why_test(trial)}</p>
   <WhatIf trial={trial} key={(concept.id, trial.measure, trial.range())}/>

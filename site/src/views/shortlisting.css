@@ -1,3 +1,14 @@
+#what-to-test {
+  display: flex;
+  flex-wrap: wrap;
+  align-items: center;
+  gap: 0.5rem 0.8rem;
+  padding: 0.7rem 0.9rem;
+  border-radius: var(--radius);
+  background: var(--muted);
+}
+
+hgroup { flex: 1 1 12rem; gap: 0; min-width: 0; overflow-wrap: anywhere; }
 ol { margin: 0; padding: 0; list-style: none; }
 
 .ranked {

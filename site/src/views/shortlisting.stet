@@ -1,10 +1,13 @@
 // Which of the concepts in the running to build.
+import icons { Icon }
 import ../rules/concept { Concept }
+import ../rules/deciding { advise }
 import ../rules/doubts { doubts_about }
 import ../rules/shortlist { Shortlist }
 import ../rules/totals { Excess }
 import ../state
 import ../words
+import ./editor
 import ./parts { ExcessBar, MarkBadge, Named }
 import ./settings { Settings }
 
@@ -34,12 +37,43 @@ view Ranking(list: Shortlist) {
     most: @excesses.map(it => it.most).max() else 0,
   }
 
-  if list.running.is_empty() { <p class="muted">"No concept is in the running."</p> }
+  if list.running.is_empty() {
+    <p class="muted">"No concept is in the running."</p>
+  } else {
+    <WhatToTest list={list}/>
+  }
   <ol>
     for at, concept in list.running {
       <Row list={list} concept={concept} excess={@excesses.get(at - 1)} span={@span}/>
     }
   </ol>
+}
+
+view WhatToTest(list: Shortlist) {
+  live advice = advise(list)
+
+  <div id="what-to-test">
+    <Icon name={icons.flask_conical}/>
+    match @advice {
+      :test(chosen) => {
+        <hgroup>
+          <h3>{words.test_title(chosen.concept, chosen.measure)}</h3>
+          <p class="muted">{words.why_widest(chosen, list.terms.prices)}</p>
+        </hgroup>
+        <button class="primary" on.click={editor.enter_result(chosen.concept, chosen.measure)}>
+          "Enter the result"
+        </button>
+      }
+      :settled => <hgroup>
+        <h3>"The shortlist is settled"</h3>
+        <p class="muted">"No concept is undecided, so there's nothing to test for it."</p>
+      </hgroup>
+      :beyond_tests => <hgroup>
+        <h3>"Tests can't settle the shortlist"</h3>
+        <p class="muted">"What's left takes narrower rates, or is a tie."</p>
+      </hgroup>
+    }
+  </div>
 }
 
 // The first row has no excess, since the others are measured from it.

@@ -1,8 +1,9 @@
+import json
 import test_tabs { BrowserTab, css, open_tab }
 import ../rules/board { Board }
 import ../rules/concept { Estimate }
 import ../rules/samples { board_of, four_survivors, ranges, set_rates }
-import ../visiting { enter, enter_rate, open_shortlist, ranking }
+import ../visiting { enter, enter_rate, open_shortlist, ranking, storage_key, type_range }
 
 with test_tabs
 
@@ -125,4 +126,53 @@ test "close rivals are told apart by what could settle them" {
     "Close rivals: C and D. Results can't settle these: it takes narrower rates.",
     "Close rival: B. Results can't settle this: it's a tie.",
   ]
+}
+
+fn advice(tab: BrowserTab) -> Text { tab.texts(css("#what-to-test h3"))[0] }
+
+test "the test is a figure that straddles a limit, and entering it can settle the shortlist" {
+  tab = open_shortlist(four_survivors())
+  expect advice(tab) == "Simulate the temperature of Piezo"
+  expect tab.has_text(css("#what-to-test"), "Its range of 86–90 °C is worth up to $2.40.")
+  tab.click(css("#what-to-test button", text: "Enter the result"))
+  expect tab.is_focused("Best temperature") and tab.value("Name") == "Piezo"
+  type_range(tab, "temperature", "87", "87")
+  tab.click("Save")
+  expect advice(tab) == "The shortlist is settled" and tab.count(css("#what-to-test button")) == 0
+
+  enter(tab, "Places", "2")
+  expect ranking(tab)
+    == ["Piezo: Shortlisted", "Pipes: Undecided", "Chamber: Undecided", "Blowers: In reserve"]
+  expect advice(tab) == "Remeasure the temperature of Pipes"
+  expect tab.has_text(css("#what-to-test"), "is worth up to $1.20.")
+}
+
+test "there's no test where only the rates are in doubt" {
+  tab = open_shortlist(with_exact_figures())
+  expect advice(tab) == "Tests can't settle the shortlist"
+  expect tab.count(css("#what-to-test button")) == 0
+}
+
+test "a shortlisted rival's figure can be the test, and one in reserve's can't" {
+  var board = board_of(["2 3 1 5-12", "1 3 2 11", "3 2 1 11.50-13", "1 1 3 20-90"])
+  set_rates(edit board, "0", "0", "0")
+  board.set_places(2)
+  board.set_limit(:cost, 50)
+  tab = open_shortlist(board)
+  expect ranking(tab) == ["A: Undecided", "B: Shortlisted", "C: Undecided", "D: In reserve"]
+  expect advice(tab) == "Simulate the cost of A"
+
+  changed = revised(revised(board, 0, "2 3 1 10.50-12"), 1, "1 3 2 7-11")
+  tab.store(:unsent, storage_key, json.encode(changed))
+  expect ranking(tab)[0] == "B: Shortlisted" and advice(tab) == "Simulate the cost of B"
+}
+
+test "a figure that straddles a limit is tested even if its rate is nothing" {
+  var board = board_of(["80 30-50 50-70 10-20"])
+  set_rates(edit board, "0", "0", "0")
+  board.set_limit(:noise, 40)
+  board.set_limit(:weight, 60)
+  tab = open_shortlist(board)
+  expect reasons(tab, 0) == ["May miss the noise and weight limits."]
+  expect advice(tab) == "Simulate the noise of A"
 }

@@ -1,0 +1,84 @@
+// Which figure to test, so as to settle the shortlist.
+import ./concept { Concept }
+import ./doubts { is_close_rival, remedy }
+import ./figures { Hundredths, Measure, Range }
+import ./requirements { fit }
+import ./shortlist { Shortlist, may_precede, order_key }
+import ./totals { Prices }
+
+pub data Candidate { concept: Concept, measure: Measure }
+
+pub fn Candidate.range(self) -> Range { @concept.figures().range(@measure) }
+
+// The range's width at the top of its rate, in hundredths of a cent.
+fn Candidate.width(self, prices: Prices) -> Int {
+  claim if @measure == :cost { result == 100 * @range().width() }
+
+  @range().width() * prices.range(@measure).worst.units
+}
+
+// The same width, rounded up to the cent.
+pub fn Candidate.dollars(self, prices: Prices) -> Hundredths {
+  Hundredths.units(@width(prices).ceil_div(100))
+}
+
+pub type Advice = test(Candidate) | settled | beyond_tests
+
+pub fn advise(list: Shortlist) -> Advice {
+  claim (result == :settled) == every it in list.running { list.mark(it) != :undecided }
+  claim if result is :test(chosen) {
+    list.running.has(chosen.concept) and is_candidate(chosen, list)
+  }
+
+  claim every concept in list.running {
+    every measure: Measure {
+      other = Candidate { concept, measure }
+      if is_candidate(other, list) {
+        result is :test(chosen) and is_preferred(chosen, other, list.terms.prices)
+      }
+    }
+  }
+
+  if list.running.all(it => list.mark(it) != :undecided) { return :settled }
+  prices = list.terms.prices
+  candidates = list.running.flat_map(it => candidates_of(it, list))
+  widest = candidates.min_by(it => (-it.width(prices), order_key(it.concept, prices), Int(it.measure)))
+  if widest is some(chosen) { :test(chosen) } else { :beyond_tests }
+}
+
+spec fn is_candidate(it: Candidate, list: Shortlist) -> Bool {
+  straddles = fit(it.range(), list.terms.requirements.limit(it.measure)) == :may_miss
+  (list.mark(it.concept) == :undecided and straddles) or any other in list.running {
+    is_open_to_results(it.concept, other, list) or is_open_to_results(other, it.concept, list)
+  }
+}
+
+spec fn is_preferred(chosen: Candidate, other: Candidate, prices: Prices) -> Bool {
+  if chosen.width(prices) != other.width(prices) {
+    return chosen.width(prices) > other.width(prices)
+  }
+
+  if chosen.concept.id != other.concept.id {
+    return may_precede(chosen.concept, other.concept, prices)
+  }
+
+  Int(chosen.measure) <= Int(other.measure)
+}
+
+fn is_open_to_results(concept: Concept, rival: Concept, list: Shortlist) -> Bool {
+  list.mark(concept) == :undecided
+    and is_close_rival(rival, concept, list)
+    and remedy(concept, rival, list.terms) == :results
+}
+
+fn candidates_of(concept: Concept, list: Shortlist) -> List<Candidate> {
+  claim every it: Candidate { result.has(it) == (it.concept == concept and is_candidate(it, list)) }
+
+  is_in_open_pair = list.running.any(
+    other => is_open_to_results(concept, other, list) or is_open_to_results(other, concept, list)
+  )
+  straddling = list.terms.requirements.measures_that(:may_miss, concept.figures())
+  Measure.all
+    .filter(m => is_in_open_pair or (list.mark(concept) == :undecided and straddling.has(m)))
+    .map(measure => Candidate { concept, measure })
+}
