@@ -4,6 +4,7 @@ import ./rules/board { Board, are_reopened, no_rejection_outlives_a_revision, ot
 import ./rules/concept { Concept, Estimate, Stage }
 import ./rules/figures { Figures, Measure, Range, read_amount }
 import ./rules/names
+import ./rules/shortlist { Mark, Shortlist }
 import ./rules/standing { Standing, Verdict, standing_of, standings }
 import ./words
 
@@ -284,9 +285,13 @@ pub data Effect { standing: Standing, is_reopened: Bool }
 
 // Lists the concepts that saving would give a new verdict.
 pub fn Draft.effects(self, board: Board) -> List<Effect> {
+  changed_verdicts(board, @if_saved_to(board))
+}
+
+fn Draft.if_saved_to(self, board: Board) -> Board {
   var after = copy board
   Draft { ..self, may_replace: @concept_on(board) }.save_to(edit after)
-  changed_verdicts(board, after)
+  after
 }
 
 fn changed_verdicts(before: Board, after: Board) -> List<Effect> {
@@ -312,3 +317,29 @@ fn changed_verdicts(before: Board, after: Board) -> List<Effect> {
 spec fn verdict_on(board: Board, id: Int) -> Verdict? {
   board.concepts.get(id).map(concept => standing_of(concept, board).verdict())
 }
+
+// `mark` is none if the concept would lose the one that it has.
+pub data NewMark { concept: Concept, mark: Mark? }
+
+pub fn Draft.new_marks(self, board: Board) -> List<NewMark> {
+  changed_marks(board, @if_saved_to(board))
+}
+
+fn changed_marks(before: Board, after: Board) -> List<NewMark> {
+  claim every it in result {
+    after.concepts.get(it.concept.id) == it.concept
+      and it.mark == mark_on(after, it.concept)
+      and it.mark != mark_on(before, it.concept)
+  }
+
+  claim every _, concept in after.concepts {
+    mark_on(before, concept) == mark_on(after, concept)
+      or any it in result { it.concept == concept }
+  }
+
+  (was, now) = (Shortlist.of(before), Shortlist.of(after))
+  changed = after.in_order().filter(concept => was?.mark(concept) != now?.mark(concept))
+  changed.map(concept => NewMark { concept, mark: now?.mark(concept) })
+}
+
+spec fn mark_on(board: Board, concept: Concept) -> Mark? { Shortlist.of(board)?.mark(concept) }

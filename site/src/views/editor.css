@@ -26,7 +26,7 @@ h2 { overflow-wrap: anywhere; }
 .clashes :is(p, ul) { margin: 0; }
 
 .effects { display: grid; gap: 0.4rem; padding: 0.7rem 0.9rem; border-radius: var(--radius); background: var(--muted); }
-.effects h3 { margin: 0; font-size: 0.85rem; }
+.effects :is(h3, h4) { margin: 0; font-size: 0.85rem; }
 .effects p { display: flex; flex-wrap: wrap; align-items: center; gap: 0.5rem; margin: 0; }
 
 @media (width >= 48rem) {

@@ -7,7 +7,7 @@ import ../rules/figures { Measure }
 import ../scale { Scale }
 import ../state
 import ../words
-import ./parts { AskBeforeLeaving, MeasureIcon, Named, RangeBar, VerdictBadge }
+import ./parts { AskBeforeLeaving, MarkBadge, MeasureIcon, Named, RangeBar, VerdictBadge }
 
 var open_draft: Draft? = none
 
@@ -202,6 +202,7 @@ fn describe(clash: Clash) -> Text {
 
 view Effects(typed: Draft) {
   live effects = typed.effects(state.current)
+  live new_marks = typed.new_marks(state.current)
 
   <section class="effects" aria-live="polite">
     <h3>"If you save this"</h3>
@@ -215,6 +216,17 @@ view Effects(typed: Draft) {
         <Named concept={effect.standing.concept}/>
         if effect.is_reopened { <span class="badge">"Reopened"</span> }
         <VerdictBadge verdict={effect.standing.verdict()}/>
+      </p>
+    }
+    if not @new_marks.is_empty() { <h4>"On the shortlist"</h4> }
+    for change in @new_marks key change.concept.id {
+      <p class="new-mark">
+        <Named concept={change.concept}/>
+        if change.mark is some(mark) {
+          <MarkBadge mark={mark}/>
+        } else {
+          <span class="badge">"No longer marked"</span>
+        }
       </p>
     }
   </section>

@@ -31,6 +31,8 @@ test "revising a rival reopens each rejection, as the editor said it would" {
     "Pin fin array",
     "Reopened",
     "Ready to prototype",
+    "Pin fin array",
+    "In reserve",
   ]
   expect tab.texts(css("#range-weight li"))
     == ["Sketched 80–105 g", "Simulated 88–97 g", "Measured 92–94 g", "New 92–105 g"]
@@ -191,7 +193,10 @@ test "the editor shows what another tab saved, and replaces it once that's agree
   edit_in_both(first, second)
   expect first.texts(css(".clashes li"))
     == ["Note: Dries out when tilted.", "Temperature: 81–87 °C"]
-  expect first.texts(css(".effects .name")) == ["Skived copper block", "Pin fin array"]
+  expect first.texts(css(".effects p:not(.new-mark) .name"))
+    == ["Skived copper block", "Pin fin array"]
+  expect first.texts(css(".new-mark .name"))
+    == ["Skived copper block", "Loop heat pipe", "Pin fin array"]
   first.click("Replace that with mine")
   first.click("Save")
   expect second.texts(css("#concept-0 :is(.note, .figure)"))[..2]

@@ -176,3 +176,30 @@ test "a figure that straddles a limit is tested even if its rate is nothing" {
   expect reasons(tab, 0) == ["May miss the noise and weight limits."]
   expect advice(tab) == "Simulate the noise of A"
 }
+
+fn new_marks(tab: BrowserTab) -> List<Text> { tab.texts(css(".new-mark :is(.name, .badge)")) }
+
+test "the editor lists the marks that saving would change, or take away" {
+  tab = open_shortlist(four_survivors())
+  tab.click("Open Piezo")
+  expect new_marks(tab).is_empty()
+  type_range(tab, "temperature", "87", "87")
+  expect new_marks(tab) == ["Pipes", "In reserve", "Chamber", "In reserve", "Piezo", "Shortlisted"]
+  type_range(tab, "temperature", "89", "89")
+  expect new_marks(tab) == ["Piezo", "No longer marked"]
+  tab.click("Save")
+  expect ranking(tab) == ["Pipes: Undecided", "Chamber: Undecided", "Blowers: In reserve"]
+}
+
+test "the editor shows a new concept's mark, unless a rate is missing" {
+  var board = without_piezo()
+  has_rates = each(true, false)
+  if not has_rates { board.set_rate(:weight, none) }
+  tab = open_shortlist(board)
+  tab.click("Add concept")
+  tab.type("Name", "Foam")
+  for measure in ["temperature", "noise", "weight"] { type_range(tab, measure, "20", "30") }
+  type_range(tab, "cost", "15", "16")
+  expect new_marks(tab).join(" ")
+    == if has_rates { "Pipes In reserve Chamber In reserve Foam Shortlisted" } else { "" }
+}
