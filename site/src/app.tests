@@ -1,6 +1,6 @@
 import json
 import test_tabs { css, open_tab }
-import ./rules/samples { board_of }
+import ./rules/samples { board_of, set_rates }
 import ./visiting { enter, findings, names_in, open_with, storage_key }
 
 with test_tabs
@@ -180,9 +180,10 @@ test "the browser asks before a reload loses changes that it couldn't store" {
 test "every view fits a phone, even with a very long name" {
   var board = board_of(["70-80 30 50 5", "75-99999 40 60 6", "60 50 50 5"])
   board.describe(0, "Heatsink".repeat(12), "")
+  set_rates(edit board, "0-99999", "1", "1")
   tab = open_with(board)
   tab.resize(360, 800)
-  for title in ["Board", "Contests", "Map"] {
+  for title in ["Board", "Contests", "Map", "Shortlist"] {
     tab.click(title)
     expect not tab.overflows_horizontally(css("html"))
   }

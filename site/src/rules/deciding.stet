@@ -42,8 +42,10 @@ pub fn advise(list: Shortlist) -> Advice {
   if list.running.all(it => list.mark(it) != :undecided) { return :settled }
   prices = list.terms.prices
   candidates = list.running.flat_map(it => candidates_of(it, list))
-  widest = candidates.min_by(it => (-it.width(prices), order_key(it.concept, prices), Int(it.measure)))
-  if widest is some(chosen) { :test(chosen) } else { :beyond_tests }
+  widest = candidates.min_by(
+    it => (-it.width(prices), order_key(it.concept, prices), Int(it.measure))
+  ) else return :beyond_tests
+  :test(widest)
 }
 
 spec fn is_candidate(it: Candidate, list: Shortlist) -> Bool {
