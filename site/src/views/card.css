@@ -20,8 +20,9 @@
 }
 
 header, footer, .buttons { display: flex; flex-wrap: wrap; align-items: center; gap: 0.4rem; }
+header { justify-content: space-between; }
 footer { justify-content: end; }
-h3 { display: flex; margin: 0 auto 0 0; font-size: 1rem; }
+h3 { display: flex; margin: 0; font-size: 1rem; }
 .note { margin: 0; font-size: 0.85rem; overflow-wrap: anywhere; }
 
 dl {
@@ -36,4 +37,4 @@ dl {
 dd { margin: 0; }
 .figure { text-align: end; font-variant-numeric: tabular-nums; }
 ul, li { margin: 0; padding: 0; list-style: none; }
-.findings { flex: 1 1 12rem; font-size: 0.85rem; overflow-wrap: anywhere; }
+.findings { flex: 1 1 10rem; font-size: 0.85rem; overflow-wrap: anywhere; }

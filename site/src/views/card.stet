@@ -17,7 +17,6 @@ pub view Card(standing: Standing) {
     <header>
       <h3><Named concept={concept}/></h3>
       if verdict != :contender { <VerdictBadge verdict={verdict}/> }
-      if state.shortlist?.mark(concept) is some(mark) { <MarkBadge mark={mark}/> }
     </header>
     if not concept.note.is_empty() { <p class="note muted">{concept.note}</p> }
     <dl>
@@ -30,7 +29,10 @@ pub view Card(standing: Standing) {
         </ul>
         if verdict.is_in_running { <ContestsLink concept={concept}/> }
       </div>
-      <div class="buttons"><Buttons standing={standing}/></div>
+      <div class="buttons">
+        if state.shortlist?.mark(concept) is some(mark) { <MarkBadge mark={mark}/> }
+        <Buttons standing={standing}/>
+      </div>
     </footer>
   </article>
 }

@@ -218,7 +218,7 @@ view Effects(typed: Draft) {
         <VerdictBadge verdict={effect.standing.verdict()}/>
       </p>
     }
-    if not @new_marks.is_empty() { <h4>"On the shortlist"</h4> }
+    if not @new_marks.is_empty() { <h4>"Shortlist marks"</h4> }
     for change in @new_marks key change.concept.id {
       <p class="new-mark">
         <Named concept={change.concept}/>

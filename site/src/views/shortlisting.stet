@@ -47,6 +47,10 @@ view Ranking(list: Shortlist) {
       <Row list={list} concept={concept} excess={@excesses.get(at - 1)} span={@span}/>
     }
   </ol>
+  <small class="muted">
+    "One concept outranks another if its total is lower for all figures and rates within their "
+    "ranges. One is safe if it surely meets every requirement. Being outranked drops nothing."
+  </small>
 }
 
 view WhatToTest(list: Shortlist) {
