@@ -59,14 +59,14 @@ main {
 .sortable-handle { position: absolute; inset: 0.65rem 0.25rem auto auto; }
 .sortable-row .concept > header { padding-right: 1.4rem; }
 
-/* The editor's buttons are at its foot, so while it's open, notices go beside it or along the top. */
+/* Notices move into an open dialog. The editor has its buttons at its foot, so they go beside it or along the top. */
 @media (width >= 76rem) {
-  :root:has(dialog.editor) :is(.toasts, #notices) { max-width: calc((100% - 50rem) / 2 - 2rem); }
-  :root:has(dialog.editor) #notices { inset: auto auto 1rem 1rem; margin: 0; }
+  dialog.editor :is(.toasts, #notices) { max-width: calc((100% - 50rem) / 2 - 2rem); }
+  dialog.editor #notices { inset: auto auto 1rem 1rem; margin: 0; }
 }
 
 @media (width < 76rem) {
-  :root:has(dialog.editor) :is(.toasts, #notices) { max-height: 40dvh; overflow-y: auto; }
-  :root:has(dialog.editor) .toasts { --toasts-inset: 1rem 1rem auto auto; }
-  :root:has(dialog.editor) #notices { inset-block: 1rem auto; }
+  dialog.editor :is(.toasts, #notices) { max-height: 40dvh; overflow-y: auto; }
+  dialog.editor .toasts { --toasts-inset: 1rem 1rem auto auto; }
+  dialog.editor #notices { inset-block: 1rem auto; }
 }

@@ -74,7 +74,9 @@ fn is_open_to_results(concept: Concept, rival: Concept, list: Shortlist) -> Bool
 }
 
 fn candidates_of(concept: Concept, list: Shortlist) -> List<Candidate> {
-  claim every it: Candidate { result.has(it) == (it.concept == concept and is_candidate(it, list)) }
+  claim every it: Candidate {
+    result.has(it) == (it.concept == concept and is_candidate(it, list))
+  }
 
   is_in_open_pair = list.running.any(
     other => is_open_to_results(concept, other, list) or is_open_to_results(other, concept, list)

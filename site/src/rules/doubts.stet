@@ -42,17 +42,21 @@ pub fn doubts_about(concept: Concept, list: Shortlist) -> Doubts? {
   claim if result is some(doubts) {
     every it: Concept {
       doubts.unsafe_above.has(it)
-        == (list.running.has(it) and list.terms.outranks(it, concept) and not list.terms.is_safe(it))
+        == (list.running.has(it)
+          and list.terms.outranks(it, concept)
+          and not list.terms.is_safe(it))
     }
   }
 
   claim if result is some(doubts) {
     every it: CloseRival {
-      doubts.rivals.has(it) == (list.running.has(it.concept)
-        and it.concept.id != concept.id
-        and list.mark(it.concept) != :in_reserve
-        and not (list.terms.outranks(it.concept, concept) or list.terms.outranks(concept, it.concept))
-        and it.remedy == remedy(concept, it.concept, list.terms))
+      doubts.rivals.has(it)
+        == (list.running.has(it.concept)
+          and it.concept.id != concept.id
+          and list.mark(it.concept) != :in_reserve
+          and not (list.terms.outranks(it.concept, concept)
+            or list.terms.outranks(concept, it.concept))
+          and it.remedy == remedy(concept, it.concept, list.terms))
     }
   }
 

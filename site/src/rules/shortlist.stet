@@ -55,7 +55,9 @@ pub type Shortlist {
     any it in @running { it.id == id }
   }
   claim every later in 0..@running.size {
-    every earlier in 0..later { may_precede(@running[earlier], @running[later], @terms.prices) }
+    every earlier in 0..later {
+      may_precede(@running[earlier], @running[later], @terms.prices)
+    }
   }
 
 // Ids are given out in the order that concepts are added.

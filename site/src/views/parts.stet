@@ -70,8 +70,9 @@ pub view RangeBar(id: Int, range: Range, scale: Scale) {
 
 // How far a total could be from the first's, which is drawn as a line.
 pub view ExcessBar(id: Int, excess: Excess, span: Excess) {
-  [start, end, level] =
-    [excess.least, excess.most, 0].map(it => percent_between(it, span.least, span.most, 5.0)) else return
+  [start, end, level] = [excess.least, excess.most, 0].map(
+    it => percent_between(it, span.least, span.most, 5.0)
+  ) else return
 
   <div class="track" aria-hidden="true">
     <Bar id={id} start={start} end={end}/>
