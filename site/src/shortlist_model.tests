@@ -162,4 +162,5 @@ fn compare_with_model(board: Board) {
   }
 
   expect advise(list) == expected
+  if expected is :test(chosen) { expect chosen.range().is_uncertain() }
 }

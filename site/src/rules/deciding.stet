@@ -26,26 +26,42 @@ pub type Advice = test(Candidate) | settled | beyond_tests
 
 pub fn advise(list: Shortlist) -> Advice {
   claim (result == :settled) == every it in list.running { list.mark(it) != :undecided }
-  claim if result is :test(chosen) {
-    list.running.has(chosen.concept) and is_candidate(chosen, list)
-  }
-
-  claim every concept in list.running {
-    every measure: Measure {
-      other = Candidate { concept, measure }
-      if is_candidate(other, list) {
-        result is :test(chosen) and is_preferred(chosen, other, list.terms.prices)
-      }
+  claim if result is :test(chosen) { candidates(list).has(chosen) }
+  claim if result != :settled {
+    every other in candidates(list) {
+      result is :test(chosen) and is_preferred(chosen, other, list.terms.prices)
     }
   }
 
   if list.running.all(it => list.mark(it) != :undecided) { return :settled }
-  prices = list.terms.prices
-  candidates = list.running.flat_map(it => candidates_of(it, list))
-  widest = candidates.min_by(
-    it => (-it.width(prices), order_key(it.concept, prices), Int(it.measure))
-  ) else return :beyond_tests
-  :test(widest)
+  if widest(candidates(list), list.terms.prices) is some(chosen) {
+    :test(chosen)
+  } else {
+    :beyond_tests
+  }
+}
+
+fn widest(all: [Candidate], prices: Prices) -> Candidate? {
+  claim if result is some(chosen) {
+    all.has(chosen) and every other in all { is_preferred(chosen, other, prices) }
+  } else {
+    all.is_empty()
+  }
+
+  all.min_by(it => (-it.width(prices), order_key(it.concept, prices), Int(it.measure)))
+}
+
+fn candidates(list: Shortlist) -> List<Candidate> {
+  claim every it in result { list.running.has(it.concept) and is_candidate(it, list) }
+  claim every concept in list.running {
+    every measure: Measure {
+      if is_candidate(Candidate { concept, measure }, list) {
+        result.has(Candidate { concept, measure })
+      }
+    }
+  }
+
+  list.running.flat_map(it => candidates_of(it, list))
 }
 
 spec fn is_candidate(it: Candidate, list: Shortlist) -> Bool {
@@ -60,9 +76,7 @@ spec fn is_preferred(chosen: Candidate, other: Candidate, prices: Prices) -> Boo
     return chosen.width(prices) > other.width(prices)
   }
 
-  if chosen.concept.id != other.concept.id {
-    return may_precede(chosen.concept, other.concept, prices)
-  }
+  if chosen.concept != other.concept { return may_precede(chosen.concept, other.concept, prices) }
 
   Int(chosen.measure) <= Int(other.measure)
 }

@@ -1,9 +1,9 @@
 // Why a concept is undecided.
 import ./concept { Concept }
-import ./figures { Measure }
+import ./figures { Figures, Measure }
 import ./requirements { fit }
 import ./shortlist { Shortlist, Terms }
-import ./totals { most_excess, outranks }
+import ./totals { best_case_is_best, most_excess, outranks }
 
 // What it would take for either of two close rivals to outrank the other.
 pub type Remedy = results | narrower_rates | none_for_a_tie
@@ -17,6 +17,29 @@ pub fn remedy(first: Concept, second: Concept, terms: Terms) -> Remedy {
 
   is_tie = most_excess(ours, theirs, prices) == 0 and most_excess(theirs, ours, prices) == 0
   if is_tie { :none_for_a_tie } else { :narrower_rates }
+}
+
+// The harm would be to give up on tests that could settle a pair, or to ask for ones that can't.
+pub proof fn remedy_is_right(
+  first: Concept,
+  second: Concept,
+  terms: Terms,
+  a: Figures,
+  b: Figures,
+) {
+  require a.is_within(first.figures()) and b.is_within(second.figures())
+
+  spec ours = first.figures()
+  spec theirs = second.figures()
+  spec found = remedy(first, second, terms)
+  claim if outranks(a, b, terms.prices) or outranks(b, a, terms.prices) { found == :results }
+  claim if found == :results {
+    outranks(ours.at_best(), theirs.at_worst(), terms.prices)
+      or outranks(theirs.at_best(), ours.at_worst(), terms.prices)
+  }
+
+  best_case_is_best(ours, theirs, terms.prices, a, b)
+  best_case_is_best(theirs, ours, terms.prices, b, a)
 }
 
 pub fn is_close_rival(rival: Concept, of: Concept, list: Shortlist) -> Bool {

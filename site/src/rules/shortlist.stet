@@ -4,7 +4,7 @@ import ./concept { Concept }
 import ./figures { Measure }
 import ./rates { Places }
 import ./requirements { Requirements, fit }
-import ./standing { in_running, standings }
+import ./standing { in_running, running_is_exact, standings }
 import ./totals { Excess, Prices, middle_total }
 
 pub table Mark | label: Str {
@@ -79,6 +79,7 @@ pub fn Shortlist.of(board: Board) -> Shortlist? {
       and list.terms.places == board.places
   }
 
+  proof running_is_exact(board)
   prices = try Prices.of(board.rates)
   terms = Terms { requirements: board.requirements, prices, places: board.places }
   running = in_running(standings(board)).sorted_by(it => order_key(it, prices))

@@ -60,7 +60,72 @@ pub fn outranks(ours: Figures, theirs: Figures, prices: Prices) -> Bool {
   most_excess(ours, theirs, prices) < 0
 }
 
-// One concept outranks another exactly when its total is lower, however things turn out.
+// However things turn out, our total exceeds theirs by no more than that.
+pub proof fn excess_is_bounded(
+  ours: Figures,
+  theirs: Figures,
+  prices: Prices,
+  a: TrueFigures,
+  b: TrueFigures,
+  rates: TrueRates,
+) {
+  require a.is_within(ours) and b.is_within(theirs) and rates.is_within(prices)
+  claim a.total(rates) - b.total(rates) <= most_excess(ours, theirs, prices)
+
+  is_bounded_on(
+    ours.temperature, theirs.temperature, prices.temperature, a.temperature, b.temperature,
+    rates.temperature,
+  )
+  is_bounded_on(ours.noise, theirs.noise, prices.noise, a.noise, b.noise, rates.noise)
+  is_bounded_on(ours.weight, theirs.weight, prices.weight, a.weight, b.weight, rates.weight)
+}
+
+proof fn is_bounded_on(
+  ours: Range,
+  theirs: Range,
+  price: Range,
+  a: Amount,
+  b: Amount,
+  rate: Amount,
+) {
+  require ours.has(a) and theirs.has(b) and price.has(rate)
+  claim a.units * rate.units - b.units * rate.units <= most_excess_on(ours, theirs, price)
+
+  mul_monotonic(a.units - b.units, ours.worst.units - theirs.best.units, rate.units)
+}
+
+// It exceeds theirs by just that much if we're at our worst, they're at their best, and each rate
+// is at the end that favors them.
+pub proof fn excess_is_reached(ours: Figures, theirs: Figures, prices: Prices) {
+  spec a = TrueFigures {
+    temperature: ours.temperature.worst,
+    noise: ours.noise.worst,
+    weight: ours.weight.worst,
+    cost: ours.cost.worst,
+  }
+
+  spec b = TrueFigures {
+    temperature: theirs.temperature.best,
+    noise: theirs.noise.best,
+    weight: theirs.weight.best,
+    cost: theirs.cost.best,
+  }
+
+  spec rates = TrueRates {
+    temperature: if a.temperature > b.temperature {
+      prices.temperature.worst
+    } else {
+      prices.temperature.best
+    },
+    noise: if a.noise > b.noise { prices.noise.worst } else { prices.noise.best },
+    weight: if a.weight > b.weight { prices.weight.worst } else { prices.weight.best },
+  }
+
+  claim a.is_within(ours) and b.is_within(theirs) and rates.is_within(prices)
+  claim a.total(rates) - b.total(rates) == most_excess(ours, theirs, prices)
+}
+
+// So one concept outranks another exactly when its total is lower, however things turn out.
 pub proof fn outranking_is_exact(ours: Figures, theirs: Figures, prices: Prices) {
   claim outranks(ours, theirs, prices) == every a: TrueFigures {
     every b: TrueFigures {
@@ -70,6 +135,19 @@ pub proof fn outranking_is_exact(ours: Figures, theirs: Figures, prices: Prices)
         }
       }
     }
+  }
+
+  excess_is_reached(ours, theirs, prices)
+  prove every a: TrueFigures {
+    every b: TrueFigures {
+      every rates: TrueRates {
+        if a.is_within(ours) and b.is_within(theirs) and rates.is_within(prices) {
+          a.total(rates) - b.total(rates) <= most_excess(ours, theirs, prices)
+        }
+      }
+    }
+  } by {
+    excess_is_bounded(ours, theirs, prices, a, b, rates)
   }
 }
 
@@ -101,3 +179,39 @@ pub fn middle_total(figures: Figures, prices: Prices) -> Int {
 }
 
 spec fn twice_middle(range: Range) -> Int { 2 * range.best.units + range.width() }
+
+// No concept is listed above one that outranks it.
+pub proof fn outranking_keeps_order(ours: Figures, theirs: Figures, prices: Prices) {
+  claim if outranks(ours, theirs, prices) {
+    middle_total(ours, prices) < middle_total(theirs, prices)
+  }
+
+  middle_is_bounded_on(ours.temperature, theirs.temperature, prices.temperature)
+  middle_is_bounded_on(ours.noise, theirs.noise, prices.noise)
+  middle_is_bounded_on(ours.weight, theirs.weight, prices.weight)
+}
+
+proof fn middle_is_bounded_on(ours: Range, theirs: Range, price: Range) {
+  claim twice_middle(ours) * twice_middle(price) - twice_middle(theirs) * twice_middle(price)
+    <= 4 * most_excess_on(ours, theirs, price)
+
+  gap = ours.worst.units - theirs.best.units
+  mul_monotonic(twice_middle(ours) - twice_middle(theirs), 2 * gap, twice_middle(price))
+}
+
+// No results within the ranges do more for us than our best case against their worst.
+pub proof fn best_case_is_best(
+  ours: Figures,
+  theirs: Figures,
+  prices: Prices,
+  a: Figures,
+  b: Figures,
+) {
+  require a.is_within(ours) and b.is_within(theirs)
+  claim most_excess(ours.at_best(), theirs.at_worst(), prices) <= most_excess(a, b, prices)
+
+  prove every m: Measure {
+    most_excess_on(ours.at_best().range(m), theirs.at_worst().range(m), prices.range(m))
+      <= most_excess_on(a.range(m), b.range(m), prices.range(m))
+  }
+}
