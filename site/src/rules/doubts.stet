@@ -38,6 +38,7 @@ pub proof fn remedy_is_right(
       or outranks(theirs.at_best(), ours.at_worst(), terms.prices)
   }
 
+  // Either side could be the one to win, so the argument runs both ways.
   best_case_is_best(ours, theirs, terms.prices, a, b)
   best_case_is_best(theirs, ours, terms.prices, b, a)
 }

@@ -92,13 +92,16 @@ pub proof fn places_are_never_overfilled(list: Shortlist) {
 // No concept earns both marks, so it doesn't matter which is looked for first.
 pub proof fn marks_never_clash(list: Shortlist, concept: Concept) {
   require list.running.has(concept)
-  claim (list.mark(concept) == :in_reserve) == (list.running.count(
-    it => list.terms.is_safe(it) and list.terms.outranks(it, concept)
-  ) >= list.terms.places)
+  claim (list.mark(concept) == :in_reserve)
+    == (list.running.count(it => list.terms.is_safe(it) and list.terms.outranks(it, concept))
+      >= list.terms.places)
 
   prove every it in list.running {
-    if list.terms.outranks(it, concept) { it.id != concept.id and not list.terms.outranks(concept, it) }
+    if list.terms.outranks(it, concept) {
+      it.id != concept.id and not list.terms.outranks(concept, it)
+    }
   } by {
+    // If each outranked the other, each would come before the other in the list.
     outranking_keeps_order(it.figures(), concept.figures(), list.terms.prices)
     outranking_keeps_order(concept.figures(), it.figures(), list.terms.prices)
   }

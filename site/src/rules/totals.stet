@@ -90,8 +90,6 @@ proof fn is_bounded_on(
 ) {
   require ours.has(a) and theirs.has(b) and price.has(rate)
   claim a.units * rate.units - b.units * rate.units <= most_excess_on(ours, theirs, price)
-
-  mul_monotonic(a.units - b.units, ours.worst.units - theirs.best.units, rate.units)
 }
 
 // It exceeds theirs by just that much if we're at our worst, they're at their best, and each rate
@@ -194,9 +192,6 @@ pub proof fn outranking_keeps_order(ours: Figures, theirs: Figures, prices: Pric
 proof fn middle_is_bounded_on(ours: Range, theirs: Range, price: Range) {
   claim twice_middle(ours) * twice_middle(price) - twice_middle(theirs) * twice_middle(price)
     <= 4 * most_excess_on(ours, theirs, price)
-
-  gap = ours.worst.units - theirs.best.units
-  mul_monotonic(twice_middle(ours) - twice_middle(theirs), 2 * gap, twice_middle(price))
 }
 
 // No results within the ranges do more for us than our best case against their worst.
