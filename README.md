@@ -19,33 +19,38 @@ The first visit opens an example with made-up figures.
 3. **Revise** a card as results come in, or drag it to its next stage. The editor shows the earlier
    ranges, and which verdicts saving would change.
 4. **Drop** the concepts that are marked as beaten.
+5. Choose among the rest in **Shortlist**.
 
 **Contests** names the figure that keeps each pair undecided, and lists the pairs that are real
 trade-offs. **Map** plots any two measures. The board is saved in the browser, and can be downloaded
 and opened as a file. N adds a concept, Ctrl+Z undoes and Ctrl+Shift+Z redoes.
 
-The page asks before it replaces a board that has your concepts or requirements, and the browser
-asks before you leave with anything unsaved. If the saved board can't be read, it's offered as a
-download until you discard it.
+The page asks before it replaces a board that has your concepts, requirements, rates or places, and
+the browser asks before you leave with anything unsaved. If the saved board can't be read, it's
+offered as a download until you discard it. Notices keep clear of the editor's buttons.
 
 ## The shortlist
 
 **Shortlist** helps to choose among the survivors. It takes three *rates*, the dollars that one °C,
 one dBA and one gram are worth, each as a range, and a number of *places* from 1 to 99. They belong
-to the board, as requirements do. Nothing is marked until all three rates are set.
+to the board, as requirements do. Nothing is marked until all three rates are set. A rate's two ends
+are saved together, at Enter or on leaving both, and emptying both clears it. One that's refused
+stays in its fields, with the reason, until it's corrected or Escape is pressed.
 
 - A concept's *total* is its cost plus each other figure times its rate. One concept *outranks*
   another if its total is strictly lower for all figures and rates within their ranges, with the
   same rates for both. One is *safe* if it surely meets every requirement.
 - Only concepts in the running count. With N places, one is **Shortlisted** if it's safe and
   outranks all but at most N − 1 of the others, **In reserve** if at least N safe ones outrank it,
-  and otherwise **Undecided**. Cards show the marks, and the editor lists those that Save would change.
-- The list runs from the lowest total at the middle of every range and rate, with ties to the concept
-  that was added first. Each later row shows the least and most by which its total could exceed the
-  first's, rounded outward to the cent.
+  and otherwise **Undecided**. Cards show the marks, and the editor lists those that Save would
+  change.
+- The list runs from the lowest total at the middle of every range and rate, with ties to the
+  concept that was added first. Each later row shows the least and most by which its total could
+  exceed the first's, rounded outward to the cent.
 - An Undecided row names the requirements that it may miss, the concepts that outrank it but aren't
   safe, and its *close rivals*: those not in reserve, where neither outranks the other. It says
-  which of those pairs results could settle.
+  which of those pairs results could settle. Of the rest, a pair is a tie if its totals are always
+  equal, and otherwise takes narrower rates, perhaps with results as well.
 - The figure to test is the widest in dollars, at the top of its rate, among an Undecided concept's
   figures that straddle a limit and the figures of close rivals that results could settle. Ties go
   by the list's order, and then temperature, noise, weight and cost.
@@ -79,8 +84,8 @@ These are proved, in site/src/rules and site/src/draft.stet.
   estimate, and every other rejection, as it was.
 - The editor's Save stores the name, note, stage and ranges that were edited, and keeps the latest
   values of the rest. It reopens the concept's rejections exactly when its estimate changes, and
-  does nothing if a range is invalid. Delete removes just the concept that's being edited. The editor
-  knows that concept by its id and its first estimate, which no change to a board alters.
+  does nothing if a range is invalid. Delete removes just the concept that's being edited. The
+  editor knows that concept by its id and its first estimate, which no change to a board alters.
 - Save never replaces a name, note, stage or range that another tab has saved meanwhile, unless the
   person has agreed to that. Showing them what they'd replace is only tested.
 - The preview lists exactly the verdicts that differ between two boards. That it's given the boards
@@ -91,8 +96,8 @@ These are proved, in site/src/rules and site/src/draft.stet.
 - No name is blank, and no two are the same, on a board that's been read from a file or the browser,
   and every change keeps that so. Stet's `unicode.name_key` decides which names are the same.
 - A board file opens exactly when Stet's JSON reader accepts it, its names keep that rule and it has
-  ids to spare. One that's saved in the browser isn't refused for its names, and mending them changes
-  nothing else.
+  ids to spare. One that's saved in the browser isn't refused for its names, and mending them
+  changes nothing else.
 
 **Contests and tests**
 
@@ -107,21 +112,46 @@ These are proved, in site/src/rules and site/src/draft.stet.
   one than the first. These proofs compare the tested concept with those in the running. That
   entering the result on the whole board does the same is only tested, on small generated boards.
 
+**The shortlist**
+
+- A concept outranks another exactly when its total is lower for all figures and rates within their
+  ranges. Here and below, true figures and rates are in whole hundredths, as typed ones are.
+- Once all three rates are set, the list has just the concepts in the running, in the order and with
+  the marks that are described above. Its least and most excess can both happen, before rounding.
+- Whatever the true figures and rates, a Shortlisted concept meets every requirement, and fewer than
+  N others in the running have a total as low. No more than N are Shortlisted.
+- Whatever they are, a concept In reserve has a higher total than N others that meet every
+  requirement.
+- Setting a rate or the places changes nothing else on the board, and no concept's verdict. Contests
+  are worked out from the concepts in the running alone. Save, Delete, dropping and restoring leave
+  the rates and places as they were.
+- An Undecided concept's reasons are exactly those described above. A pair is said to be open to
+  results exactly when some could have either outrank the other. Telling a tie from a pair that
+  takes narrower rates is only tested.
+- The shortlist is called settled exactly when nothing is Undecided. Otherwise the test is the
+  widest candidate, with ties as above, and there's none only if there's no candidate.
+- The preview lists exactly the marks that differ between two boards, including one that's lost.
+  That it's given the boards from before and after Save is only tested.
+
 A proof is about calls that return, so none says that the page can't panic or run out of memory.
 
 These are checked as the page runs:
 
-- A file or a saved board is refused as it's read if it has an unfair rejection, a range that's out
-  of order or bounds, or a concept under the wrong id.
+- A file or a saved board is refused as it's read if it has an unfair rejection, a range or a rate
+  that's out of order or bounds, a concept under the wrong id, or places that aren't from 1 to 99.
 
 These are only tested:
 
 - That the page hands each rule the right board and lists, in state.stet and the views. Its verdicts
   and counts of contests are compared with a separate model, on generated boards. After each event
   in a page test, the board's names are checked too.
+- That each Undecided concept has a reason to give, and that the figure to test is never an exact
+  one. The list, marks, reasons and test are also compared with a model that tries every corner of
+  the ranges, on generated boards.
+- That a board from before the shortlist opens, with one place and no rates.
 - That the page asks before work is lost, and that Undo and Redo spare another tab's work. A browser
   has no lock on its storage, so of two saves within a few milliseconds, one may still be lost.
-- Reading a typed amount, and that a figure reads back as the editor showed it.
+- Reading a typed amount or number of places, and that a figure reads back as the editor showed it.
 - That a board reads back as it was saved, in generated sessions with two editors open at once.
 - All that the page draws and says, the order of its cards, and its forms, dragging and Undo.
 
@@ -158,14 +188,16 @@ These are only tested:
 
 ## The code
 
-site/src/rules has the rules, with no state or views, and draft.stet has the editor's. state.stet
-holds the saved board and what's derived from it, words.stet turns findings into sentences, and
-views/ draws them. proofs/ has what `stet prove` saved from its longer searches.
+site/src/rules has the rules, with no state or views, and draft.stet has the editor's. The
+shortlist's are in totals, shortlist, doubts and deciding, and what it must never do in promises.
+state.stet holds the saved board and what's derived from it, words.stet turns findings into
+sentences, and views/ draws them. proofs/ has what `stet prove` saved from its longer searches.
 
 The page uses Stet's look, sortable, undo, dialog, tabs, menus, toasts, tooltips, shortcuts, uploads
 and icons. It leaves out these parts:
 
-- data_table, since contests and trade-offs are sentences and drawings, with no columns to sort.
-- range_slider, since results are typed exactly and have no natural end points.
+- data_table, since contests, trade-offs and the shortlist are sentences and drawings, with no
+  columns to sort. The shortlist has one order, and its rows are measured from the first.
+- range_slider, since results and rates are typed exactly and have no natural end points.
 - zoomable, since the map always scales itself to the board.
 - combobox, since a plain select is enough for a board's few concepts.
