@@ -9,6 +9,14 @@ Stet, whose pages are experimental, and it has only been tried in Chromium.
     stet test           # runs the tests, some of them in Chromium
     stet release        # writes the site to site/dist
 
+## A question for the owner
+
+**Should taking back a revision leave rejections alone?** The ticket says that the other cards stay
+where they are, and the brief that revising a rival reopens every rejection that depended on it.
+They clash when a concept is taken back while others are dropped for it, and there the brief's rule
+is kept, or an idea could stay dropped on figures that were a mistake. So taking back Twin heat
+pipes in the example reopens Skived copper block.
+
 ## Using it
 
 The first visit opens an example with made-up figures.
@@ -27,7 +35,23 @@ and opened as a file. N adds a concept, Ctrl+Z undoes and Ctrl+Shift+Z redoes.
 
 The page asks before it replaces a board that has your concepts, requirements, rates or places, and
 the browser asks before you leave with anything unsaved. If the saved board can't be read, it's
-offered as a download until you discard it. Notices keep clear of the editor's buttons.
+offered as a download until you discard it. The editor's buttons stay in view while the rest of it
+scrolls, and notices keep clear of them.
+
+## Taking back a revision
+
+The editor has **Take back last revision** for any concept with an earlier estimate. It puts back
+the previous stage and ranges, removes the mistaken estimate from the trail, and closes the editor
+with a notice. It's one step for Undo, and can be repeated until only the first estimate is left.
+
+- The name and note stay as they were last saved, even by another tab.
+- Like any change to an estimate, it brings the concept back if it was dropped, and reopens those
+  that were dropped for it, which the notice names. No other card moves, and one that the mistaken
+  revision reopened isn't dropped again.
+- The button is disabled, with the reason, while any field has been changed and not saved. That goes
+  by the text, so 77.0 differs from 77, and includes the stage that a card was dragged to.
+- It's also disabled, with the reason, if another tab has removed the concept or changed its stage,
+  ranges or trail since the editor opened. A change that has been exactly undone doesn't count.
 
 ## The shortlist
 
