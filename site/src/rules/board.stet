@@ -116,6 +116,40 @@ pub fn Board.revise(edit self, id: Int, estimate: Estimate) {
   @concepts[id] = Concept { ..concept, estimate, earlier, status: :in_play }
 }
 
+// Puts back the estimate that the last revision replaced, and keeps no trace of the mistaken one.
+// Rejections that rested on the mistake are reopened, as after any other change to an estimate.
+pub fn Board.take_back(edit self, id: Int) {
+  claim if (old @concepts).get(id) is some(was) and not was.earlier.is_empty() {
+    is_taken_back(old self, self, was)
+  } else {
+    identical(self, old self)
+  }
+
+  var concept = copy @concepts.get(id) else return
+  previous = concept.earlier.pop() else return
+
+  // A file's trail may repeat an estimate, and then nothing that a rejection rests on changes.
+  if previous != concept.estimate {
+    reopen_rejections(edit @concepts, concept)
+    concept.estimate = previous
+    concept.status = :in_play
+  }
+
+  @concepts[id] = concept
+}
+
+// The concept's trail has lost its last row, and nothing else has changed but for reopening.
+pub spec fn is_taken_back(before: Board, after: Board, was: Concept) -> Bool {
+  after.concepts.get(was.id) is some(now)
+    and now == Concept { ..was, estimate: now.estimate, earlier: now.earlier, status: now.status }
+    and now.earlier + [now.estimate] == was.earlier
+    and if now.estimate == was.estimate {
+      now.status == was.status and others_are_untouched(before, after, was.id)
+    } else {
+      now.status == :in_play and are_reopened(before, after, was)
+    }
+}
+
 pub fn Board.delete(edit self, id: Int) {
   claim not @concepts.has(id)
   claim if (old @concepts).get(id) is some(was) {

@@ -38,6 +38,44 @@ test "revising a dropped concept brings it back, with those that were dropped fo
   expect statuses(board) == [:in_play, :in_play, :dropped(0), :reopened("Fair")]
 }
 
+test "taking back retraces each revision, and stops at the first estimate" (later: [Estimate; 3]) {
+  var board = chain(), versions = List<Board>()
+  for estimate in later {
+    if estimate != board.concepts[3].estimate { versions.push(board) }
+    board.revise(3, estimate)
+  }
+
+  for version in reverse versions {
+    board.take_back(3)
+    expect board.concepts[3] == Concept { ..version.concepts[3], status: :in_play }
+  }
+
+  first = copy board
+  board.take_back(each(0, 3, 9))
+  expect board == first
+}
+
+// Fair is revised, and then the same concepts are dropped again.
+fn revised_chain() -> Board {
+  var board = chain()
+  board.revise(1, sketch("3.5-4 1 1 1"))
+  expect board.reject(1, 0) and board.reject(3, 1)
+  board
+}
+
+test "taking back reopens the rejections that rested on the mistake, even those that would stand" {
+  var board = revised_chain()
+  board.take_back(1)
+  expect statuses(board) == [:in_play, :in_play, :dropped(0), :reopened("Fair")]
+}
+
+test "taking back an estimate that a file's trail repeats reopens nothing" {
+  var board = json.decode<Board>(json.encode(revised_chain()).replace("3.50", "3.00"))
+  expect board.concepts[1].earlier == [board.concepts[1].estimate]
+  board.take_back(1)
+  expect board == chain()
+}
+
 test "deleting a rival reopens its rejections" {
   var board = chain()
   board.delete(0)
