@@ -1,6 +1,8 @@
 // What has been typed in the editor, and what saving it would do.
 import unicode
-import ./rules/board { Board, are_reopened, no_rejection_outlives_a_revision, others_are_untouched }
+import ./rules/board {
+  Board, are_reopened, is_taken_back, no_rejection_outlives_a_revision, others_are_untouched,
+}
 import ./rules/concept { Concept, Estimate, Stage }
 import ./rules/figures { Figures, Measure, Range, read_amount }
 import ./rules/names
@@ -233,6 +235,58 @@ pub fn Draft.delete_from(self, edit board: Board) {
   }
 
   if @concept_on(board) is some(concept) { board.delete(concept.id) }
+}
+
+pub fn Draft.has_revision(self) -> Bool { @original is some(was) and not was.earlier.is_empty() }
+
+// What can stop a revision from being taken back.
+pub type Obstacle = removed | revised_elsewhere | unsaved_edits
+
+// Another tab's change comes first, since undoing the edits wouldn't get past it.
+pub fn Draft.obstacle(self, board: Board) -> Obstacle? {
+  claim (result == :removed) == (@concept_on(board) is none)
+  claim if @original is some(was) and @concept_on(board) is some(now) {
+    is_as_opened = now.estimate == was.estimate and now.earlier == was.earlier
+    (result == :revised_elsewhere) == (not is_as_opened)
+      and (result is none) == (is_as_opened and @shows(was))
+  }
+
+  (some(was), some(now)) = (@original, @concept_on(board)) else return :removed
+  if now.estimate != was.estimate or now.earlier != was.earlier { return :revised_elsewhere }
+  if @has_typing() or @stage != was.estimate.stage { :unsaved_edits } else { none }
+}
+
+// Each field is just as the editor writes it for this concept.
+spec fn Draft.shows(self, concept: Concept) -> Bool {
+  @name == concept.name
+    and @note == concept.note
+    and @stage == concept.estimate.stage
+    and @ranges == Measure.all.map(m => TypedRange.of(m, concept.figures().range(m)))
+}
+
+// `reopened` counts the concepts that were dropped for this one, and no longer are.
+pub data TakenBack { name: Text, reopened: Int }
+
+// Returns none if it takes nothing back.
+pub fn Draft.take_back_from(self, edit board: Board) -> ignorable TakenBack? {
+  claim (result is not none) == (@has_revision() and @obstacle(old board) is none)
+  claim if result is some(done) {
+    @concept_on(old board) is some(now)
+      and is_taken_back(old board, board, now)
+      and done.name == now.name
+  } else {
+    identical(board, old board)
+  }
+
+  if not @has_revision() or @obstacle(board) is not none { return none }
+  now = try @concept_on(board)
+  dropped = count_dropped_for(board, now.id)
+  board.take_back(now.id)
+  TakenBack { name: now.name, reopened: dropped - count_dropped_for(board, now.id) }
+}
+
+fn count_dropped_for(board: Board, rival: Int) -> Int {
+  board.concepts.count((_, concept) => concept.status == :dropped(rival))
 }
 
 // The concept that's being edited, as it is now. If the whole board has been replaced, its id may

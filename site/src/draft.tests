@@ -76,3 +76,24 @@ test "a draft finds every version of its concept, and no version of another" (
     expect first == other_first or theirs.all(board => typed.concept_on(board) is none)
   }
 }
+
+test "a revision is taken back only on a board with just the trail that the editor shows" (
+  first: Estimate,
+  edits: [Edit; 3],
+) {
+  all = versions(first, edits)
+  for opened_on in all {
+    shown = opened_on.concepts[0]
+    for version in all {
+      var board = copy version
+      there = version.concepts[0]
+      is_same = there.earlier + [there.estimate] == shown.earlier + [shown.estimate]
+      done = Draft.for_concept(shown).take_back_from(edit board)
+      if is_same and shown.earlier.last() is some(previous) {
+        expect done?.name == there.name and board.concepts[0].estimate == previous
+      } else {
+        expect done is none and board == version
+      }
+    }
+  }
+}

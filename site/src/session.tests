@@ -18,6 +18,7 @@ type Step =
   | agree_to_replace(tab: Tab)
   | save(tab: Tab)
   | delete(tab: Tab)
+  | take_back(tab: Tab)
   | drop_all_beaten
   | restore(id: Small)
   | replace_board
@@ -41,6 +42,12 @@ test "a rejection lasts exactly as long as its grounds, and every board can be o
   steps: List<Step>,
 ) {
   var board = board_of(["0-1 0 0 0", "1-2 1 1 1", "3 3 3 3", "2 0 2 0"])
+
+  // A and B start with a revision, so that short sessions have one to take back.
+  for id in 0..2 {
+    board.revise(id, Estimate { ..board.concepts[id].estimate, stage: :measured })
+  }
+
   var drafts = [editing(board, 0), editing(board, 0)]
   var dropped = Map<Int, Grounds>()
   for step in [Step.drop_all_beaten] + steps + [Step.save(0), Step.save(1)] {
@@ -56,6 +63,7 @@ test "a rejection lasts exactly as long as its grounds, and every board can be o
       :agree_to_replace(tab) => drafts[tab].may_replace = drafts[tab].concept_on(board)
       :save(tab) => { drafts[tab].save_to(edit board) }
       :delete(tab) => drafts[tab].delete_from(edit board)
+      :take_back(tab) => { drafts[tab].take_back_from(edit board) }
       :drop_all_beaten => for standing in standings(copy board) {
         if standing.concept.is_dropped() { continue }
         rival = standing.beaten_by else continue
