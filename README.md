@@ -46,7 +46,7 @@ with a notice. It's one step for Undo, and can be repeated until only the first 
 
 - The name and note stay as they were last saved, even by another tab.
 - Like any change to an estimate, it brings the concept back if it was dropped, and reopens those
-  that were dropped for it, which the notice names. No other card moves, and one that the mistaken
+  that were dropped for it, which the notice counts. No other card moves, and one that the mistaken
   revision reopened isn't dropped again.
 - The button is disabled, with the reason, while any field has been changed and not saved. That goes
   by the text, so 77.0 differs from 77, and includes the stage that a card was dragged to.

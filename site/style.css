@@ -66,7 +66,8 @@ main {
 }
 
 @media (width < 76rem) {
-  dialog.editor :is(.toasts, #notices) { max-height: 40dvh; overflow-y: auto; }
+  /* The toasts' own limit is an inline style, which only !important overrides. */
+  dialog.editor :is(.toasts, #notices) { max-height: 40dvh !important; overflow-y: auto; }
   dialog.editor .toasts { --toasts-inset: 1rem 1rem auto auto; }
   dialog.editor #notices { inset-block: 1rem auto; }
 }

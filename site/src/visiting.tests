@@ -27,6 +27,11 @@ pub fn type_range(tab: BrowserTab, measure: Str, best: Str, worst: Str) {
   tab.type("Worst {measure}", worst)
 }
 
+pub fn choose_file(tab: BrowserTab, content: [u8]) {
+  tab.add_file("board.json", "application/json", content)
+  tab.type(css("input[type=file]"), "board.json")
+}
+
 pub fn open_shortlist(board: Board) -> BrowserTab {
   tab = open_with(board)
   tab.click("Shortlist")

@@ -4,15 +4,11 @@ import ../example
 import ../rules/figures { Measure }
 import ../rules/samples { board_of, four_survivors, old_file, range }
 import ../visiting {
-  enter, findings, names_in, open_shortlist, open_with, ranking, rates_shown, storage_key,
+  choose_file, enter, findings, names_in, open_shortlist, open_with, ranking, rates_shown,
+  storage_key,
 }
 
 with test_tabs
-
-fn choose_file(tab: BrowserTab, content: [u8]) {
-  tab.add_file("board.json", "application/json", content)
-  tab.type(css("input[type=file]"), "board.json")
-}
 
 test "a downloaded board opens in another browser" {
   tab = open_tab("/")

@@ -1,7 +1,7 @@
 // The dialog in which a concept is added or revised.
 import widgets/dialog
 import widgets/toasts
-import ../draft { Clash, Draft, TypedRange }
+import ../draft { Clash, Draft, Obstacle, TypedRange }
 import ../rules/concept { Concept, Stage }
 import ../rules/figures { Measure }
 import ../scale { Scale }
@@ -42,6 +42,17 @@ fn delete(typed: Draft) {
     toasts.show("Deleted {concept.name}. Undo brings it back.")
   }
 
+  @open_draft = none
+}
+
+// If another tab has got there first, the editor stays open, and says so.
+fn take_back(typed: Draft) {
+  done = state.change(it => typed.take_back_from(edit it)) else return
+  concepts = done.reopened.with_noun("dropped concept", "dropped concepts")
+  reopening = if done.reopened == 0 { "" } else { ", which reopens {concepts}" }
+  toasts.show(
+    "Took back the last revision of {done.name}{reopening}. Undo brings the revision back."
+  )
   @open_draft = none
 }
 
@@ -105,10 +116,34 @@ view Form(edit typed: Draft) {
       if @typed.original is not none {
         <button type="button" class="ghost delete" on.click={delete(copy @typed)}>"Delete"</button>
       }
+      if @typed.has_revision() { <TakeBack typed={@typed}/> }
       <button type="button" on.click={@open_draft = none}>"Cancel"</button>
       <button class="primary">"Save"</button>
     </footer>
   </form>
+}
+
+view TakeBack(typed: Draft) {
+  live obstacle = typed.obstacle(state.current)
+
+  <button
+    type="button"
+    class="take-back"
+    aria-describedby="obstacle"
+    disabled={@obstacle is not none}
+    on.click={take_back(copy typed)}
+  >
+    "Take back last revision"
+  </button>
+  <small id="obstacle" class="muted" role="status">
+    if @obstacle is some(found) { {explain(found)} }
+  </small>
+}
+
+table explain(obstacle: Obstacle) -> Str {
+  :removed           => "Another tab has removed this concept, so nothing can be taken back."
+  :revised_elsewhere => "Another tab has changed these estimates, so nothing can be taken back."
+  :unsaved_edits     => "A revision can't be taken back while you have unsaved changes."
 }
 
 view RangeFields(measure: Measure, edit ends: TypedRange, original: Concept?, shows_problem: Bool) {

@@ -255,7 +255,7 @@ test "notices don't cover the editor's buttons, however many there are" {
   tab.click("Drop Pin fin array")
   for length in 1..=each(0, 6) { enter(tab, "Cost limit", "x".repeat(length)) }
   tab.press_in("Revise Twin heat pipes", "enter")
-  for button in ["Delete", "Cancel", "Save"] {
+  for button in ["Delete", "Take back last revision", "Cancel", "Save"] {
     tab.focus(button)
     expect tab.has_text(css(".toasts"), "Dropped Pin fin array.")
     expect not do_overlap(tab, css(".toasts"), button)
