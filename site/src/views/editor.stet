@@ -82,43 +82,47 @@ view Form(edit typed: Draft) {
   }
 
   <form on.submit={save()}>
-    <h2 id="editor-title">
-      if @typed.original is some(original) { "Revise {original.name}" } else { "Add a concept" }
-    </h2>
-    <div class="about">
-      <label>
-        "Name"
-        <input id="name" aria-label="Name" autocomplete="off" value={edit @typed.name}/>
-        if @shows_problems and @name_problem is some(problem) {
-          <small class="danger" role="alert">{problem}</small>
-        }
-      </label>
-      <label>
-        "Stage"
-        <select value={edit @typed.stage}>
-          for stage in Stage.all { <option value={stage.name}>{stage.label}</option> }
-        </select>
-      </label>
-      <label class="whole-row">"Note" <input autocomplete="off" value={edit @typed.note}/></label>
+    <div class="contents">
+      <h2 id="editor-title">
+        if @typed.original is some(original) { "Revise {original.name}" } else { "Add a concept" }
+      </h2>
+      <div class="about">
+        <label>
+          "Name"
+          <input id="name" aria-label="Name" autocomplete="off" autofocus value={edit @typed.name}/>
+          if @shows_problems and @name_problem is some(problem) {
+            <small class="danger" role="alert">{problem}</small>
+          }
+        </label>
+        <label>
+          "Stage"
+          <select value={edit @typed.stage}>
+            for stage in Stage.all { <option value={stage.name}>{stage.label}</option> }
+          </select>
+        </label>
+        <label class="whole-row">"Note" <input autocomplete="off" value={edit @typed.note}/></label>
+      </div>
+      for at, measure in Measure.all key measure {
+        // allow(old-index): There is one range for each measure, and they never move.
+        <RangeFields
+          measure={measure}
+          ends={edit @typed.ranges[at]}
+          original={@typed.original}
+          shows_problem={@shows_problems}
+        />
+      }
+      <Clashes typed={edit @typed}/>
+      <Effects typed={@typed}/>
     </div>
-    for at, measure in Measure.all key measure {
-      // allow(old-index): There is one range for each measure, and they never move.
-      <RangeFields
-        measure={measure}
-        ends={edit @typed.ranges[at]}
-        original={@typed.original}
-        shows_problem={@shows_problems}
-      />
-    }
-    <Clashes typed={edit @typed}/>
-    <Effects typed={@typed}/>
     <footer>
       if @typed.original is not none {
         <button type="button" class="ghost delete" on.click={delete(copy @typed)}>"Delete"</button>
       }
       if @typed.has_revision() { <TakeBack typed={@typed}/> }
-      <button type="button" on.click={@open_draft = none}>"Cancel"</button>
-      <button class="primary">"Save"</button>
+      <div class="closing">
+        <button type="button" on.click={@open_draft = none}>"Cancel"</button>
+        <button class="primary">"Save"</button>
+      </div>
     </footer>
   </form>
 }
@@ -128,7 +132,6 @@ view TakeBack(typed: Draft) {
 
   <button
     type="button"
-    class="take-back"
     aria-describedby="obstacle"
     disabled={@obstacle is not none}
     on.click={take_back(copy typed)}
