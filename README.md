@@ -115,6 +115,17 @@ These are proved, in site/src/rules and site/src/draft.stet.
 - The preview lists exactly the verdicts that differ between two boards. That it's given the boards
   from before and after Save is only tested.
 
+**Taking back**
+
+- After Save has revised a concept, taking that back gives it exactly the stage, ranges and trail
+  that it had before, whatever else has changed on the board since.
+- Taking back never changes a name, a note, another concept's estimates, the requirements, the
+  rates, the places or the cards' order. If the estimate changes, the concept is no longer dropped,
+  and those that were dropped for it are reopened. No other rejection changes.
+- It happens exactly when the concept has an earlier estimate, is still on the board with the
+  estimates that it had when the editor opened, and no field has been changed. Otherwise the board
+  stays as it was. The button, its reasons, the notice and Undo are only tested.
+
 **Names**
 
 - No name is blank, and no two are the same, on a board that's been read from a file or the browser,
@@ -178,6 +189,8 @@ These are only tested:
 - Reading a typed amount or number of places, and that a figure reads back as the editor showed it.
 - That a board reads back as it was saved, in generated sessions with two editors open at once.
 - All that the page draws and says, the order of its cards, and its forms, dragging and Undo.
+- That the editor's buttons stay in view, at three window sizes. A phone's on-screen keyboard hasn't
+  been tried.
 
 ## Where the brief was silent
 
@@ -202,8 +215,8 @@ These are only tested:
 
 ## Limits
 
-- Only Undo brings back a replaced board or a deleted card, and a reload or another tab's change
-  clears it.
+- Only Undo brings back a replaced board, a deleted card or a revision that was taken back, and a
+  reload or another tab's change clears it.
 - An open editor takes another board's concept for its own if the two have the same letter and
   exactly the same first estimate.
 - The best next test looks one test ahead, so a 1% chance of ruling something out comes before a
