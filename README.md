@@ -92,28 +92,32 @@ These are proved, in site/src/rules and site/src/draft.stet.
   concepts can't beat each other in a circle.
 - A figure misses a requirement exactly when every value in its range is over the limit. If a
   concept could meet a requirement, whatever beats it surely does.
-- The standings list each concept once, with its own verdict. It's in the running unless it's
-  beaten, dropped or misses a requirement. It's ready to prototype exactly when it's also measured
-  and surely meets every requirement.
+- Each concept has one verdict. It's in the running unless it's beaten, dropped or misses a
+  requirement. It's ready to prototype exactly when it's in the running, is measured and surely
+  meets every requirement.
 - The rival that's named for a beaten concept is on the board, beats it, and is neither beaten nor
   dropped at that time. So while any concept could meet the requirements, one is in the running.
 
 **Dropping and reopening**
 
 - A concept is only ever dropped while the rival it was dropped for is on the board and beats it.
-  No change to a board, even one that's added later, keeps it dropped while either estimate changes.
-  Undo, Redo and opening a file put a whole board in place, with the rejections that it had.
+  It never stays dropped through a change to its own *estimate* (its stage and ranges) or that
+  rival's. Undo, Redo and opening a file put a whole board in place, with its own rejections.
 - Revising or deleting a rival reopens every concept that was dropped for it, and changes none of
   the others. Adding, dropping, restoring, renaming, setting a limit and rearranging leave every
   estimate, and every other rejection, as it was.
-- The editor's Save stores the name, note, stage and ranges that were edited, and keeps the latest
-  values of the rest. It reopens the concept's rejections exactly when its estimate changes, and
-  does nothing if a range is invalid. Delete removes just the concept that's being edited. The
-  editor knows that concept by its id and its first estimate, which no change to a board alters.
-- Save never replaces a name, note, stage or range that another tab has saved meanwhile, unless the
-  person has agreed to that. Showing them what they'd replace is only tested.
-- The preview lists exactly the verdicts that differ between two boards. That it's given the boards
-  from before and after Save is only tested.
+
+**The editor**
+
+- Save stores the name, note, stage and ranges that were edited, and keeps the latest values of the
+  rest. It reopens what was dropped for the concept exactly when its estimate changes. If the
+  concept has been removed meanwhile, Save adds it as a new one, with no trail.
+- Save does nothing if a range is invalid. It never replaces a name, note, stage or range that
+  another tab has saved meanwhile, unless you've agreed to that. Showing you what you'd replace is
+  only tested, and so is that Save is held up for no other reason.
+- Delete removes just the concept that's being edited, even if another tab has revised it meanwhile.
+- The preview lists exactly the verdicts and shortlist marks that differ between two boards. That
+  those are the boards from before and after Save is only tested.
 
 **Taking back**
 
@@ -130,29 +134,30 @@ These are proved, in site/src/rules and site/src/draft.stet.
 
 - No name is blank, and no two are the same, on a board that's been read from a file or the browser,
   and every change keeps that so. Stet's `unicode.name_key` decides which names are the same.
-- A board file opens exactly when Stet's JSON reader accepts it, its names keep that rule and it has
-  ids to spare. One that's saved in the browser isn't refused for its names, and mending them
-  changes nothing else.
+- A file opens exactly when it reads as a board, keeps that rule and has ids left for new concepts.
+- A board that's saved in the browser is never refused for its names. Bad ones are mended, and only
+  names change. That the good ones among them are left alone is only tested.
 
 **Contests and tests**
 
 - Each pair in the running is listed exactly once. It's a contest if results within their ranges
   could have either beat the other, and otherwise a trade-off.
 - A contest's key figure is uncertain, and is the wider range on the measure that's most in doubt,
-  counted in whole thousandths. If either side could win, the one that's nearer to winning leads.
+  to within a thousandth. If either side could win, the one that's nearer to winning leads.
 - Each threshold that's listed for a test, such as "at 77 °C or less, it beats Dual blowers", is
-  exact. Any result falls under as many of them as there are concepts that it would rule out.
-- A test's payoff is that number averaged over all its possible results, to the nearest hundredth.
-  The tests are in order of payoff, and no uncertain figure of a concept in the running has a higher
-  one than the first. These proofs compare the tested concept with those in the running. That
-  entering the result on the whole board does the same is only tested, on small generated boards.
+  exact. Any result meets one threshold for each concept that it would rule out.
+- The number that a test rules out on average is right to the nearest hundredth. Tests are listed
+  by it, and no uncertain figure of a concept in the running has a higher number than the first.
+- Those two rules compare the tested concept with the others in the running. That entering the
+  result has the same effect on the whole board is only tested, on small generated boards.
 
 **The shortlist**
 
 - A concept outranks another exactly when its total is lower for all figures and rates within their
   ranges. Here and below, true figures and rates are in whole hundredths, as typed ones are.
 - Once all three rates are set, the list has just the concepts in the running, in the order and with
-  the marks that are described above. Its least and most excess can both happen, before rounding.
+  the marks that are described above. The least and most by which a row's total could exceed the
+  first's are exact, before they're rounded.
 - Whatever the true figures and rates, a Shortlisted concept meets every requirement, and fewer than
   N others in the running have a total as low. No more than N are Shortlisted.
 - Whatever they are, a concept In reserve has a higher total than N others that meet every
@@ -160,13 +165,15 @@ These are proved, in site/src/rules and site/src/draft.stet.
 - Setting a rate or the places changes nothing else on the board, and no concept's verdict. Contests
   are worked out from the concepts in the running alone. Save, Delete, dropping and restoring leave
   the rates and places as they were.
-- An Undecided concept's reasons are exactly those described above. A pair is said to be open to
-  results exactly when some could have either outrank the other. Telling a tie from a pair that
-  takes narrower rates is only tested.
-- The shortlist is called settled exactly when nothing is Undecided. Otherwise the test is the
-  widest candidate, with ties as above, and there's none only if there's no candidate.
-- The preview lists exactly the marks that differ between two boards, including one that's lost.
-  That it's given the boards from before and after Save is only tested.
+- An Undecided concept's reasons are exactly those described above. "Results could settle this" is
+  said of two close rivals exactly when some results would have one outrank the other. Telling a tie
+  from a pair that takes narrower rates is only tested.
+- The shortlist is called settled exactly when nothing is Undecided. Otherwise the figure to test is
+  the widest of those that qualify, with ties as above. Finding the close rivals whose figures
+  qualify, and turning a range's width into dollars at its rate, are only tested.
+- These rules are about the concepts in the running now, and a new result can leave one of them
+  beaten. So a test may still change a "settled" shortlist, or settle one after the page has said
+  that tests can't. REVIEWS.md has an example of each.
 
 A proof is about calls that return, so none says that the page can't panic or run out of memory.
 
