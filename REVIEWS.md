@@ -62,3 +62,55 @@ overlapping concepts, and about 7 s with 500. I found no wrong verdict or reject
    a measured result?
 
 The other limits in README.md, which the owner has already accepted, behaved as it says.
+
+## 2027-01-09, of 2005173
+
+I drove the built page in Chromium, looking where the review above didn't. The program hasn't
+changed since, so its bugs and questions stand. On 120 random boards full of ties, the listed
+contests, the slider's "That leaves N in the running" and the shortlist's "$X to $Y more" all
+matched a brute-force model. I found no wrong verdict or rejection.
+
+Nothing was lost when I killed the browser just after a save, came back by the Back button, or woke
+a frozen tab, and with storage blocked the page warned me. I also tried Map, scrolling through 231
+pairs in Contests, a double click on Revise over the editor's Delete, files in other encodings or
+with repeated or huge ids, and touch screens. With 200 concepts and a trail of 300 estimates, each
+view opened in under half a second. I didn't try another browser or a real phone.
+
+### Bugs, worst first
+
+1. **After a failed save, Undo erases another tab's saved result, for good.** It takes full storage,
+   so it's rare.
+   - Input: set the example's cost limit to 25 in tab A, and open tab B. Fill localStorage with
+     other keys. In A, save 75–76 °C for Vapor chamber, which "couldn't be saved on this device".
+     Remove the other keys. In B, save 80–81 °C for Louvered fins, which works. In A, press Undo.
+   - Right: Louvered fins keeps 80–81 °C. README.md says that "Undo and Redo spare another tab's
+     work", and that another tab's change clears Undo.
+   - Seen: Louvered fins is back at 79–90 °C in both tabs, with no notice. B's Undo is disabled, and
+     neither Redo in A nor a reload brings the result back. It also happens while storage stays
+     full, if B's change fits, such as a cost limit of 26.
+   - Also seen, before the Undo: A never shows B's result, and its next change still "couldn't be
+     saved", though there's room again. With one tab, saving resumes.
+2. **On a narrow phone, the editor's buttons and fields are off the screen.** This is minor.
+   - Input: on a touch screen of 320 by 568 (emulated), choose Map, scroll to the top, and tap B in
+     the funnel.
+   - Right: README.md says that "the editor's buttons stay in view", and the ticket adds "on a phone
+     too".
+   - Seen: Save and Cancel are wholly below the screen, and the Worst fields are mostly off its
+     right edge. From Board, the buttons are only clipped. At 360 by 640 they're in view, though Map
+     is 9 px wider than the screen.
+
+### For the owner to decide
+
+1. **A simulated range can be saved as Measured, with no warning.** Revise Vapor chamber in two
+   tabs. In the second, save it as Measured with 37 dBA. In the first, whose Stage still says
+   Simulated, save 75–76 °C. The card is Measured at 75–76 °C and "Ready to prototype", and beats
+   Dual blowers. README.md allows this, since the stage wasn't edited there. Should Save ask?
+2. **"Enter the result" leaves the stage alone.** Follow "Measure the temperature of Vapor chamber",
+   enter 75 and save. The card stays in Simulated, so the trail calls a measured figure Simulated.
+   A stage covers all four figures, so that may be meant. Is it?
+3. **The first click after typing a limit can be lost.** On the example, type 95 for the temperature
+   limit and, without pressing Enter, click Drop on Pin fin array. The limit is saved and the page
+   shifts, but nothing is dropped. Revise is missed in the same way. Is a second click acceptable?
+4. **Dragging a beaten card to Dropped offers to change its stage.** Drag Pin fin array, which is
+   Measured, to the left end of Dropped. It isn't dropped, and the editor opens with Sketched
+   chosen. Should that drop it, or do nothing?
