@@ -17,6 +17,9 @@ import ./views/parts { AskBeforeLeaving }
 import ./views/range_map { RangeMap }
 import ./views/shortlisting { Shortlisting }
 
+// The board is saved in one place, which takes care not to write over another tab's work.
+claim never uses Storage.set except [state.change, state.discard_unreadable]
+
 type Shortcut = add | undo | redo
 
 const commands = [

@@ -1,5 +1,8 @@
 // What a tab does once a save has failed, while another tab goes on saving.
-import test_tabs { BrowserTab, css, open_tab }
+import json
+import random
+import test_tabs { BrowserTab, css, open_tab, role }
+import ./rules/figures { Hundredths }
 import ./visiting { enter, storage_key, type_range }
 
 with test_tabs
@@ -111,4 +114,73 @@ test "saving resumes once an unreadable board has been discarded, and no other t
   expect not tab.is_visible(overtaken_notice)
   tab.reload()
   expect tab.value("Cost limit") == "25" and tab.value("Noise limit") == "50"
+}
+
+type Step = change | undo | redo | start_again | discard | fill_or_free | save_elsewhere
+
+fn stored_board(tab: BrowserTab) -> Board? {
+  reading.read_saved(try tab.stored(:unsent, storage_key))
+}
+
+fn click_if_offered(tab: BrowserTab, button: Str) {
+  if tab.is_visible(role(:button, button)) { tab.click(button) }
+}
+
+// The other tab's work is a weight limit, which this tab may only replace once it has shown it.
+fn play_after_a_failed_save(tab: BrowserTab, edit rng: random.Rng) {
+  var is_full = true, is_heard = true, theirs: Int? = none
+  tab.set_storage_full(is_full)
+  enter(tab, "Cost limit", "3")
+  for turn in 0..8 {
+    match Step.all[rng.below(Step.all.size)] {
+      :change => {
+        cost = rng.below(3)
+        is_new = tab.value("Cost limit") != "{cost}"
+        enter(tab, "Cost limit", "{cost}")
+        is_in_step = stored_board(tab)?.requirements.cost?.units
+          == 100 * (tab.value("Cost limit").to_int() else -1)
+        expect is_in_step or is_full or not is_new or tab.is_visible(overtaken_notice)
+      }
+      :undo => tab.press_in("Board", "ctrl+z")
+      :redo => tab.press_in("Board", "ctrl+shift+z")
+      // Any tab may replace the whole board when it's told to, with what it hasn't yet heard of.
+      :start_again => if is_heard {
+        if theirs is some(limit) and tab.value("Weight limit") == "{limit}" { theirs = none }
+        tab.click("More")
+        tab.click("Start an empty board")
+        click_if_offered(tab, "Replace")
+      }
+      :discard => for button in ["Discard it", "Discard"] { click_if_offered(tab, button) }
+      :fill_or_free => {
+        is_full = not is_full
+        tab.set_storage_full(is_full)
+      }
+      :save_elsewhere => {
+        var board = stored_board(tab) else Board()
+        board.set_limit(:weight, Hundredths.units(100 * turn))
+        board.set_limit(:cost, 9)
+        is_heard = rng.below(2) == 0
+        tab.store(:unsent, storage_key, json.encode(board), is_heard: is_heard)
+        theirs = turn
+      }
+    }
+
+    if theirs is some(limit) {
+      expect stored_board(tab)?.requirements.weight?.units == 100 * limit
+    }
+  }
+}
+
+test "after a failed save, no steps lose another tab's work, or stop saving without a word" (
+  seed: u8,
+) {
+  set_time_limit(120s)
+  var rng = random.new(seed)
+  tab = open_tab("/")
+  for first in [json.encode(Board()), "damaged", json.encode(Board())] {
+    tab.set_storage_full(false)
+    tab.store(:unsent, storage_key, first)
+    tab.reload()
+    play_after_a_failed_save(tab, edit rng)
+  }
 }
