@@ -38,6 +38,10 @@ the browser asks before you leave with anything unsaved. If the saved board can'
 offered as a download until you discard it. The editor's buttons stay in view while the rest of it
 scrolls, and notices keep clear of them.
 
+If a save fails, as when storage is full, the tab keeps its changes, and saves them with the next
+one that there's room for. But if another tab has saved since, it never writes over that. It clears
+its Undo, stops saving, and tells you to download its board and reload.
+
 ## Taking back a revision
 
 The editor has **Take back last revision** for any concept with an earlier estimate. It puts back
@@ -191,8 +195,9 @@ These are only tested:
   one. The list, marks, reasons and test are also compared with a model that tries every corner of
   the ranges, on generated boards.
 - That a board from before the shortlist opens, with one place and no rates.
-- That the page asks before work is lost, and that Undo and Redo spare another tab's work. A browser
-  has no lock on its storage, so of two saves within a few milliseconds, one may still be lost.
+- That the page asks before work is lost, and that Undo, Redo and a tab whose save has failed spare
+  another tab's work. The compiler does check that one function makes every save. A browser has no
+  lock on its storage, so of two saves within a few milliseconds, one may still be lost.
 - Reading a typed amount or number of places, and that a figure reads back as the editor showed it.
 - That a board reads back as it was saved, in generated sessions with two editors open at once.
 - All that the page draws and says, the order of its cards, and its forms, dragging and Undo.

@@ -19,8 +19,8 @@
 body { background: light-dark(#f4f7f9, #090c0e); }
 
 main {
-  display: grid;
-  grid-template-columns: minmax(0, 1fr);
+  display: flex;
+  flex-direction: column;
   gap: 1rem;
   max-width: 84rem;
   margin-inline: auto;
@@ -33,7 +33,8 @@ main {
 .masthead h1 { margin: 0; font-size: 1.4rem; }
 .masthead p { margin: 0; }
 .tools { display: flex; gap: 0.25rem; margin-inline-start: auto; }
-.unreadable { display: flex; flex-wrap: wrap; align-items: center; gap: 0.5rem; }
+.unreadable, .overtaken { display: flex; flex-wrap: wrap; align-items: center; gap: 0.5rem; }
+.overtaken { position: sticky; top: 0.5rem; z-index: 5; }
 .example-notice { margin: -0.3rem 0; font-size: 0.85rem; }
 
 .overview { display: grid; grid-template-columns: repeat(auto-fit, minmax(min(32rem, 100%), 1fr)); gap: 1rem; }

@@ -5,7 +5,7 @@ import widgets/tabs
 import widgets/toasts
 import widgets/tooltips
 import ./state
-import ./views/board_menu { BoardMenu, ExampleNotice }
+import ./views/board_menu { BoardMenu, ExampleNotice, OvertakenNotice }
 import ./views/columns { Columns }
 import ./views/editor { Editor }
 import ./views/funnel { Funnel }
@@ -18,7 +18,7 @@ import ./views/range_map { RangeMap }
 import ./views/shortlisting { Shortlisting }
 
 // The board is saved in one place, which takes care not to write over another tab's work.
-claim never uses Storage.set except [state.change, state.discard_unreadable]
+claim never uses Storage.set except [state.save, state.discard_unreadable]
 
 type Shortcut = add | undo | redo
 
@@ -41,6 +41,7 @@ fn press(key: KeyEvent) {
 view Page() {
   <main on.keydown={press(event)}>
     <Masthead/>
+    <OvertakenNotice/>
     <ExampleNotice/>
     <div class="overview">
       <div class="stack"><Funnel/><Limits/></div>

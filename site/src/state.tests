@@ -131,8 +131,9 @@ fn play_after_a_failed_save(tab: BrowserTab, edit rng: random.Rng) {
   var is_full = true, is_heard = true, theirs: Int? = none
   tab.set_storage_full(is_full)
   enter(tab, "Cost limit", "3")
+  overtaken_at = rng.below(4)
   for turn in 0..8 {
-    match Step.all[rng.below(Step.all.size)] {
+    match if turn == overtaken_at { Step.save_elsewhere } else { Step.all[rng.below(7)] } {
       :change => {
         cost = rng.below(3)
         is_new = tab.value("Cost limit") != "{cost}"
@@ -171,11 +172,9 @@ fn play_after_a_failed_save(tab: BrowserTab, edit rng: random.Rng) {
   }
 }
 
-test "after a failed save, no steps lose another tab's work, or stop saving without a word" (
-  seed: u8,
-) {
+test "after a failed save, no steps lose another tab's work, or stop saving without a word" {
   set_time_limit(120s)
-  var rng = random.new(seed)
+  var rng = random.new(each(0..12))
   tab = open_tab("/")
   for first in [json.encode(Board()), "damaged", json.encode(Board())] {
     tab.set_storage_full(false)

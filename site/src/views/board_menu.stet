@@ -102,6 +102,18 @@ pub view BoardMenu() {
   </menus.Menu>
 }
 
+pub view OvertakenNotice() {
+  if state.is_overtaken {
+    <div class="alert danger overtaken" role="alert">
+      <span>
+        "Another tab has changed the board, so this tab's changes can't be saved. "
+        "Download this tab's board to keep them, and then reload."
+      </span>
+      <button class="small" on.click={download()}>"Download this tab's board"</button>
+    </div>
+  }
+}
+
 pub view ExampleNotice() {
   if state.has_unreadable {
     <div class="alert warning unreadable" role="alert">
