@@ -1,6 +1,6 @@
 import json
 import test_tabs { BoundingBox, BrowserTab, becomes_true, css, open_tab, role }
-import ../rules/concept { Estimate }
+import ../rules/concept { Estimate, Stage }
 import ../rules/samples { board_of }
 import ../visiting { enter, findings, names_in, open_with, storage_key, type_range }
 
@@ -217,6 +217,92 @@ test "agreeing to replace one change doesn't cover the next, even if that hasn't
   tab.click("Save")
   expect tab.texts(css(".clashes li")) == ["Name: Fins", "Stage: Measured"]
   expect tab.is_focused("Replace that with mine") and not tab.is_checked("Replace that with mine")
+}
+
+fn revise_chamber_in_two_tabs() -> (BrowserTab, BrowserTab) {
+  (first, second) = (open_tab("/"), open_tab("/"))
+  for tab in [first, second] { tab.click("Revise Vapor chamber") }
+  (first, second)
+}
+
+fn save_as_measured(tab: BrowserTab) {
+  tab.type("Stage", "Measured")
+  type_range(tab, "noise", "37", "37")
+  tab.click("Save")
+}
+
+// Vapor chamber's column, temperature and noise.
+fn chamber(tab: BrowserTab) -> Text {
+  stage = Stage.all.first_where(it => names_in(tab, it.name).has("Vapor chamber"))
+  "{stage?.label else "Gone"}: {tab.texts(css("#concept-1 .figure"))[..2].join(", ")}"
+}
+
+test "a simulated range isn't saved as measured, when another tab has moved the card on" {
+  set_time_limit(120s)
+  (first, second) = revise_chamber_in_two_tabs()
+  save_as_measured(second)
+  type_range(first, "temperature", "75", "76")
+  first.click("Save")
+  expect chamber(second) == "Measured: 74–79 °C, 37 dBA"
+  expect first.texts(css(".clashes li")) == ["Stage: Measured", "Noise: 37 dBA"]
+  first.click("Replace that with mine")
+  first.click("Save")
+  expect chamber(second) == "Simulated: 75–76 °C, 37 dBA"
+  expect not second.has_text(css("#concept-1"), "Ready to prototype")
+  first.click("Revise Vapor chamber")
+  expect first.texts(css("#range-noise li"))
+    == ["Sketched 34–40 dBA", "Simulated 36–38 dBA", "Measured 37 dBA", "Simulated 37 dBA"]
+}
+
+test "Save doesn't ask if both tabs chose the stage, or this one only changed the note" {
+  set_time_limit(120s)
+  (first, second) = revise_chamber_in_two_tabs()
+  save_as_measured(second)
+  has_result = each(true, false)
+  if has_result {
+    first.type("Stage", "Measured")
+    type_range(first, "temperature", "75", "76")
+  } else {
+    first.type("Note", "Ask the supplier.")
+  }
+
+  first.click("Save")
+  expect first.count(role(:dialog)) == 0
+  expect chamber(second) == "Measured: {if has_result { "75–76" } else { "74–79" }} °C, 37 dBA"
+}
+
+test "another tab's simulated range is only made measured once that's agreed" {
+  set_time_limit(120s)
+  (first, second) = revise_chamber_in_two_tabs()
+  type_range(second, "temperature", "75", "76")
+  second.click("Save")
+  if each(true, false) {
+    first.type("Stage", "Measured")
+    first.click("Save")
+    expect chamber(second) == "Simulated: 75–76 °C, 36–38 dBA"
+    expect first.texts(css(".clashes li")) == ["Stage: Simulated", "Temperature: 75–76 °C"]
+    first.click("Replace that with mine")
+    first.click("Save")
+    expect chamber(second) == "Measured: 75–76 °C, 36–38 dBA"
+  } else {
+    type_range(first, "noise", "37", "37")
+    first.click("Save")
+    expect chamber(second) == "Simulated: 75–76 °C, 37 dBA"
+  }
+}
+
+test "agreeing to replace a note doesn't cover a stage that's chosen afterwards" {
+  set_time_limit(120s)
+  (first, second) = revise_chamber_in_two_tabs()
+  second.type("Note", "Dries out when tilted.")
+  type_range(second, "temperature", "75", "76")
+  second.click("Save")
+  first.type("Note", "Ask the supplier.")
+  first.click("Replace that with mine")
+  first.type("Stage", "Measured")
+  first.click("Save")
+  expect chamber(second) == "Simulated: 75–76 °C, 36–38 dBA"
+  expect not first.is_checked("Replace that with mine")
 }
 
 test "Save and Delete spare another board's concept that has the same id and name" {
