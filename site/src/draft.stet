@@ -182,6 +182,17 @@ pub fn Draft.save_to(self, edit board: Board) -> ignorable Int? {
     board.concepts.get(now.id) is some(saved) and keeps_changes(saved, was, now)
   }
 
+  // Or to pass a figure off as something that it isn't, such as a simulated one as measured.
+  claim if result is some(id)
+      and @estimate() is some(typed)
+      and @original is some(was)
+      and @concept_on(old board) is some(now)
+      and @may_replace != now {
+    board.concepts.get(id) is some(saved)
+      and keeps_its_stage(saved.estimate, was.estimate, typed)
+      and keeps_its_stage(saved.estimate, was.estimate, now.estimate)
+  }
+
   estimate = try @estimate()
   if @needs_consent(board) { return none }
   (name, note) = (@name_on(board), unicode.trim(@note))
@@ -203,6 +214,11 @@ spec fn keeps_changes(saved: Concept, was: Concept, now: Concept) -> Bool {
       latest = now.figures().range(m)
       latest == was.figures().range(m) or saved.figures().range(m) == latest
     }
+}
+
+// If a tab has entered a new range, the saved stage is the one that it had.
+spec fn keeps_its_stage(saved: Estimate, was: Estimate, entered: Estimate) -> Bool {
+  entered.figures == was.figures or saved.stage == entered.stage
 }
 
 // Each part that was typed over is saved as it was typed, and the rest keep their latest values.
