@@ -42,6 +42,14 @@ If a save fails, as when storage is full, the tab keeps its changes, and saves t
 one that there's room for. But if another tab has saved since, it never writes over that. It clears
 its Undo, stops saving, and tells you to download its board and reload.
 
+## Two tabs on one concept
+
+Save writes only what you edited. If another tab has saved something else in the same name, note or
+range, the editor shows it, and waits for your agreement. It also does when both tabs have changed
+the estimate, and your editor's stage isn't the one now saved. It then saves your editor's stage,
+and the ranges that you didn't edit keep their latest values. You're asked again if the other tab
+changes the concept again, or if the stages come to clash in a way that you haven't agreed to.
+
 ## Taking back a revision
 
 The editor has **Take back last revision** for any concept with an earlier estimate. It puts back
@@ -113,9 +121,13 @@ These are proved, in site/src/rules and site/src/draft.stet.
 
 **The editor**
 
-- Save stores the name, note, stage and ranges that were edited, and keeps the latest values of the
-  rest. It reopens what was dropped for the concept exactly when its estimate changes. If the
-  concept has been removed meanwhile, Save adds it as a new one, with no trail.
+- Save stores the name, note and ranges that were edited, and keeps the latest values of the rest.
+  If the stage or a range was edited, it stores the editor's stage, and otherwise keeps the latest.
+  It reopens what was dropped for the concept exactly when its estimate changes. If the concept has
+  been removed meanwhile, Save adds it as a new one, with no trail.
+- Unless you've agreed to it, for that very stage, Save never puts a range that you've entered under
+  a stage other than your editor's, or one that another tab has saved under a stage other than the
+  one that the concept has there.
 - Save does nothing if a range is invalid. It never replaces a name, note, stage or range that
   another tab has saved meanwhile, unless you've agreed to that. Showing you what you'd replace is
   only tested, and so is that Save is held up for no other reason.

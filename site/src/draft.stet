@@ -57,9 +57,11 @@ fn TypedRange.explain(self, if_blank: Text, if_reversed: Text) -> Text? {
 
 // `original` is the concept as it was when the editor opened. There's a range for each measure.
 // `may_replace` is another tab's version of it, which the person has seen and agreed to save over.
+// If the stages clashed when they agreed, `agreed_stage` is the one that the editor showed.
 pub data Draft {
   original: Concept? = none,
   may_replace: Concept? = none,
+  agreed_stage: Stage? = none,
   name: Text = "",
   note: Text = "",
   stage: Stage = :sketched,
@@ -79,7 +81,7 @@ pub fn Draft.for_concept(concept: Concept) -> Draft {
 
 pub fn Draft.has_typing(self) -> Bool {
   untouched = @original.map(Draft.for_concept) else Draft {}
-  self != Draft { ..untouched, stage: @stage, may_replace: @may_replace }
+  self != Draft { ..untouched, stage: @stage, may_replace: @may_replace, agreed_stage: @agreed_stage }
 }
 
 pub fn Draft.estimate(self) -> Estimate? {
@@ -109,7 +111,8 @@ pub fn Draft.name_problem(self, board: Board) -> Text? {
   if names.is_free(name, board.concepts, own_id) { none } else { "Another concept has that name." }
 }
 
-// What another tab has saved in a part of the concept that has been edited differently here.
+// What another tab has saved in a part of the concept that has been edited differently here. A
+// stage covers all four ranges, so if the stages clash, each range that it has changed is listed.
 pub type Clash = name(Text) | note(Text) | stage(Stage) | range(Measure, Range)
 
 pub fn Draft.clashes(self, board: Board) -> List<Clash> {
@@ -120,10 +123,12 @@ pub fn Draft.clashes(self, board: Board) -> List<Clash> {
     result.has(:name(now.name)) == is_clash(was.name[..], unicode.trim(@name), now.name[..])
       and result.has(:note(now.note)) == is_clash(was.note[..], unicode.trim(@note), now.note[..])
       and result.has(:stage(now.estimate.stage))
-        == is_clash(was.estimate.stage, @stage, now.estimate.stage)
+        == (typed != was.estimate and now.estimate != was.estimate and @stage != now.estimate.stage)
       and every m: Measure {
-        result.has(:range(m, now.figures().range(m)))
-          == is_clash(was.figures().range(m), typed.figures.range(m), now.figures().range(m))
+        (opened, latest) = (was.figures().range(m), now.figures().range(m))
+        result.has(:range(m, latest))
+          == (is_clash(opened, typed.figures.range(m), latest)
+            or (@has_stage_clash(board) and latest != opened))
       }
   }
 
@@ -131,22 +136,39 @@ pub fn Draft.clashes(self, board: Board) -> List<Clash> {
   var found = List<Clash>()
   if is_clash(was.name[..], unicode.trim(@name), now.name[..]) { found.push(:name(now.name)) }
   if is_clash(was.note[..], unicode.trim(@note), now.note[..]) { found.push(:note(now.note)) }
-  if is_clash(was.estimate.stage, @stage, now.estimate.stage) {
-    found.push(:stage(now.estimate.stage))
-  }
+  has_stage_clash = @has_stage_clash(board)
+  if has_stage_clash { found.push(:stage(now.estimate.stage)) }
+  measures = Measure.all.filter(m => {
+    (opened, latest) = (was.figures().range(m), now.figures().range(m))
+    is_clash(opened, typed.figures.range(m), latest) or (has_stage_clash and latest != opened)
+  })
 
-  measures = Measure.all.filter(
-    m => is_clash(was.figures().range(m), typed.figures.range(m), now.figures().range(m))
-  )
   found + measures.map(m => Clash.range(m, now.figures().range(m)))
+}
+
+pub fn Draft.has_stage_clash(self, board: Board) -> Bool {
+  (some(was), some(now), some(typed)) =
+    (@original, @concept_on(board), @estimate()) else return false
+  typed != was.estimate and now.estimate != was.estimate and @stage != now.estimate.stage
 }
 
 fn is_clash<T: Equal>(was: T, typed: T, now: T) -> Bool {
   typed != was and now != was and typed != now
 }
 
+pub fn Draft.agreeing(self, board: Board) -> Draft {
+  claim result.has_agreed(board)
+
+  agreed_stage: Stage? = if @has_stage_clash(board) { @stage } else { none }
+  Draft { ..self, may_replace: @concept_on(board), agreed_stage }
+}
+
+pub fn Draft.has_agreed(self, board: Board) -> Bool {
+  @may_replace == @concept_on(board) and (@agreed_stage == @stage or not @has_stage_clash(board))
+}
+
 fn Draft.needs_consent(self, board: Board) -> Bool {
-  not @clashes(board).is_empty() and @may_replace != @concept_on(board)
+  not @clashes(board).is_empty() and not @has_agreed(board)
 }
 
 // Another tab may have changed the concept since the editor opened. So this only writes the parts
@@ -187,7 +209,7 @@ pub fn Draft.save_to(self, edit board: Board) -> ignorable Int? {
       and @estimate() is some(typed)
       and @original is some(was)
       and @concept_on(old board) is some(now)
-      and @may_replace != now {
+      and (@may_replace != now or @agreed_stage != @stage) {
     board.concepts.get(id) is some(saved)
       and keeps_its_stage(saved.estimate, was.estimate, typed)
       and keeps_its_stage(saved.estimate, was.estimate, now.estimate)
@@ -221,9 +243,10 @@ spec fn keeps_its_stage(saved: Estimate, was: Estimate, entered: Estimate) -> Bo
   entered.figures == was.figures or saved.stage == entered.stage
 }
 
-// Each part that was typed over is saved as it was typed, and the rest keep their latest values.
+// Each range that was typed over is saved as it was typed, and the rest keep their latest values.
+// Any edit to the estimate saves the stage that the editor shows.
 spec fn has_the_edits(saved: Estimate, was: Estimate, typed: Estimate, now: Estimate) -> Bool {
-  saved.stage == (if typed.stage == was.stage { now } else { typed }).stage and every m: Measure {
+  saved.stage == (if typed == was { now } else { typed }).stage and every m: Measure {
     is_edited = typed.figures.range(m) != was.figures.range(m)
     saved.figures.range(m) == (if is_edited { typed } else { now }).figures.range(m)
   }
@@ -385,7 +408,7 @@ fn merge_estimates(was: Estimate, typed: Estimate, now: Estimate) -> Estimate {
     cost: merge(was.figures.cost, typed.figures.cost, now.figures.cost),
   }
 
-  Estimate { stage: merge(was.stage, typed.stage, now.stage), figures }
+  Estimate { stage: merge(was, typed, now).stage, figures }
 }
 
 pub data Effect { standing: Standing, is_reopened: Bool }
@@ -397,7 +420,7 @@ pub fn Draft.effects(self, board: Board) -> List<Effect> {
 
 fn Draft.if_saved_to(self, board: Board) -> Board {
   var after = copy board
-  Draft { ..self, may_replace: @concept_on(board) }.save_to(edit after)
+  @agreeing(board).save_to(edit after)
   after
 }
 

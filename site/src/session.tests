@@ -60,7 +60,7 @@ test "a rejection lasts exactly as long as its grounds, and every board can be o
         worst: "{best + width}",
       }
       :choose_stage(tab, stage) => drafts[tab].stage = stage
-      :agree_to_replace(tab) => drafts[tab].may_replace = drafts[tab].concept_on(board)
+      :agree_to_replace(tab) => drafts[tab] = drafts[tab].agreeing(board)
       :save(tab) => { drafts[tab].save_to(edit board) }
       :delete(tab) => drafts[tab].delete_from(edit board)
       :take_back(tab) => { drafts[tab].take_back_from(edit board) }

@@ -205,10 +205,10 @@ view Trail(concept: Concept, measure: Measure, ends: TypedRange) {
   </ol>
 }
 
-// The box is ticked for one version of the concept, so it clears if that changes again.
+// The box is ticked for one version of the concept, so it clears if that changes again. It also
+// clears if the stages then come to clash.
 view Clashes(edit typed: Draft) {
   live clashes = @typed.clashes(state.current)
-  live latest = @typed.concept_on(state.current)
 
   if not @clashes.is_empty() {
     <section class="alert warning clashes" role="alert">
@@ -216,12 +216,24 @@ view Clashes(edit typed: Draft) {
       <ul>
         for at, clash in @clashes key at { <li>{describe(clash)}</li> }
       </ul>
+      if @typed.has_stage_clash(state.current) {
+        <p>
+          "Saving makes it {@typed.stage.label}. "
+          "The ranges that you haven't edited keep their latest values."
+        </p>
+      }
       <label>
         <input
           type="checkbox"
           id="may-replace"
-          checked={@typed.may_replace == @latest}
-          on.change={@typed.may_replace = if checked { @latest } else { none }}
+          checked={@typed.has_agreed(state.current)}
+          on.change={
+            if checked {
+              @typed = @typed.agreeing(state.current)
+            } else {
+              @typed.may_replace = none
+            }
+          }
         />
         "Replace that with mine"
       </label>

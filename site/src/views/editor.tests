@@ -281,6 +281,7 @@ test "another tab's simulated range is only made measured once that's agreed" {
     first.click("Save")
     expect chamber(second) == "Simulated: 75–76 °C, 36–38 dBA"
     expect first.texts(css(".clashes li")) == ["Stage: Simulated", "Temperature: 75–76 °C"]
+    expect first.has_text(css(".clashes"), "Saving makes it Measured.")
     first.click("Replace that with mine")
     first.click("Save")
     expect chamber(second) == "Measured: 75–76 °C, 36–38 dBA"
