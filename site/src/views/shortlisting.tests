@@ -153,6 +153,48 @@ test "there's no test where only the rates are in doubt" {
   expect tab.count(css("#what-to-test button")) == 0
 }
 
+// Chamber outranks both of the others, and at 80 °C or less it beats Pipes too.
+fn three_for_two_places(graphite_cost: Str) -> Board {
+  var board = board_of(["76-82 36 90 9", "80 40 100 12", "86 37 85 {graphite_cost}"])
+  for id, name in ["Chamber", "Pipes", "Graphite"] { board.describe(id, name, "") }
+  set_rates(edit board, "0.40-0.60", "0.80-1.20", "0.08-0.12")
+  board.set_places(2)
+  board
+}
+
+fn expect_chamber_could_beat_pipes(tab: BrowserTab) {
+  expect tab.texts(css("#what-to-test :is(h3, p)")) == [
+    "A result may still change the shortlist",
+    "Chamber could beat Pipes, which would then be out of the running.",
+  ]
+}
+
+test "tests aren't given up on while a result could have an undecided concept beaten" {
+  tab = open_shortlist(three_for_two_places("13.50"))
+  expect ranking(tab) == ["Chamber: Shortlisted", "Pipes: Undecided", "Graphite: Undecided"]
+  expect_chamber_could_beat_pipes(tab)
+  result = each("78", "81")
+  tab.click("Open Chamber")
+  type_range(tab, "temperature", result, result)
+  tab.click("Save")
+  if result == "78" {
+    expect ranking(tab) == ["Chamber: Shortlisted", "Graphite: Shortlisted"]
+    expect advice(tab) == "The shortlist is settled"
+  } else {
+    expect ranking(tab) == ["Chamber: Shortlisted", "Pipes: Undecided", "Graphite: Undecided"]
+    expect advice(tab) == "Tests can't settle the shortlist"
+  }
+}
+
+test "the shortlist isn't settled while a result could have a shortlisted concept beaten" {
+  tab = open_shortlist(three_for_two_places("20"))
+  expect ranking(tab) == ["Chamber: Shortlisted", "Pipes: Shortlisted", "Graphite: In reserve"]
+  expect_chamber_could_beat_pipes(tab)
+  enter(tab, "Places", "1")
+  expect ranking(tab) == ["Chamber: Shortlisted", "Pipes: In reserve", "Graphite: In reserve"]
+  expect advice(tab) == "The shortlist is settled"
+}
+
 test "a shortlisted rival's figure can be the test, and one in reserve's can't" {
   var board = board_of(["2 3 1 5-12", "1 3 2 11", "3 2 1 11.50-13", "1 1 3 20-90"])
   set_rates(edit board, "0", "0", "0")
