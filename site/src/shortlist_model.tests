@@ -7,7 +7,7 @@ import ./rules/deciding { Advice, Candidate, advise }
 import ./rules/doubts { doubts_about }
 import ./rules/figures { Figures, Hundredths, Measure, Range }
 import ./rules/rates { Rate }
-import ./rules/shortlist { Shortlist }
+import ./rules/shortlist { Mark, Shortlist }
 import ./rules/standing { in_running, standings }
 import ./words
 
@@ -163,4 +163,50 @@ fn compare_with_model(board: Board) {
 
   expect advise(list) == expected
   if expected is :test(chosen) { expect chosen.range().is_uncertain() }
+}
+
+// A test may narrow a range to either end, or to any part of it, or leave it alone.
+fn drawn_result(edit rng: random.Rng, range: Range) -> Range {
+  best = range.best.units + rng.below(range.width() + 1)
+  worst = best + rng.below(range.worst.units - best + 1)
+  part = Range { best: Hundredths.units(best), worst: Hundredths.units(worst) }
+  [Range.exactly(range.best), Range.exactly(range.worst), part, range][rng.below(4)]
+}
+
+fn with_drawn_results(edit rng: random.Rng, take board: Board) -> Board {
+  for concept in board.in_order() {
+    was = concept.figures()
+    figures = Figures {
+      temperature: drawn_result(edit rng, was.temperature),
+      noise: drawn_result(edit rng, was.noise),
+      weight: drawn_result(edit rng, was.weight),
+      cost: drawn_result(edit rng, was.cost),
+    }
+
+    board.revise(concept.id, Estimate { ..concept.estimate, figures })
+  }
+
+  board
+}
+
+fn marks_above_reserve(board: Board) -> Map<Int, Mark> {
+  var marks = copy (Shortlist.of(board) else panic("no rates")).marks
+  marks.retain((_, mark) => mark != :in_reserve)
+  marks
+}
+
+test "once testing is said to be over, no results change who is shortlisted or undecided" (
+  seed: u32,
+) {
+  set_time_limit(120s)
+  var rng = random.new(seed)
+  for offset in 0..20 {
+    board = drawn_board(20 * Int(seed) + offset)
+    if advise(Shortlist.of(board) else panic("no rates")) is :settled | :beyond_tests {
+      marks = marks_above_reserve(board)
+      for _ in 0..20 {
+        expect marks_above_reserve(with_drawn_results(edit rng, board)) == marks
+      }
+    }
+  }
 }
