@@ -90,6 +90,10 @@ stays in its fields, with the reason, until it's corrected or Escape is pressed.
 - The figure to test is the widest in dollars, at the top of its rate, among an Undecided concept's
   figures that straddle a limit and the figures of close rivals that results could settle. Ties go
   by the list's order, and then temperature, noise, weight and cost.
+- If there's no figure to test, but results could have a Shortlisted or Undecided concept beaten by
+  another in the running, the view says that a result may still change the shortlist. It names the
+  first such concept in the list, and the first rival in the list that could beat it. Only otherwise
+  is the shortlist called settled, or beyond what tests can settle.
 - Rates and places never change a verdict, a contest or a rejection. Being outranked is no ground
   for dropping a concept.
 
@@ -184,12 +188,11 @@ These are proved, in site/src/rules and site/src/draft.stet.
 - An Undecided concept's reasons are exactly those described above. "Results could settle this" is
   said of two close rivals exactly when some results would have one outrank the other. Telling a tie
   from a pair that takes narrower rates is only tested.
-- The shortlist is called settled exactly when nothing is Undecided. Otherwise the figure to test is
-  the widest of those that qualify, with ties as above. Finding the close rivals whose figures
-  qualify, and turning a range's width into dollars at its rate, are only tested.
-- These rules are about the concepts in the running now, and a new result can leave one of them
-  beaten. So a test may still change a "settled" shortlist, or settle one after the page has said
-  that tests can't. REVIEWS.md has an example of each.
+- The figure to test is the widest of those that qualify, with ties as above. Finding the close
+  rivals whose figures qualify, and turning a range's width into dollars at its rate, are only
+  tested.
+- If none qualifies, the concept and rival that are named are the first, as described above. The
+  shortlist is called settled exactly when there's no such pair and nothing is Undecided.
 
 A proof is about calls that return, so none says that the page can't panic or run out of memory.
 

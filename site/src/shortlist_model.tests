@@ -3,7 +3,7 @@
 import random
 import ./rules/board { Board }
 import ./rules/concept { Concept, Estimate }
-import ./rules/deciding { Advice, Candidate, advise }
+import ./rules/deciding { Advice, Candidate, Threat, advise }
 import ./rules/doubts { doubts_about }
 import ./rules/figures { Figures, Hundredths, Measure, Range }
 import ./rules/rates { Rate }
@@ -62,6 +62,13 @@ fn Model.remedy(self, ours: Concept, theirs: Concept) -> Text {
   all = @gaps(ours, theirs)
   if all.any(gaps => gaps.all(gap => gap < 0) or gaps.all(gap => gap > 0)) { return "results" }
   if all.all(gaps => gaps.all(gap => gap == 0)) { "none_for_a_tie" } else { "narrower_rates" }
+}
+
+fn could_beat(rival: Concept, concept: Concept) -> Bool {
+  rival != concept
+    and corners(ranges_of(rival)).any(
+      a => corners(ranges_of(concept)).any(b => a != b and [0, 1, 2, 3].all(at => a[at] <= b[at]))
+    )
 }
 
 // The middle is the average of the corners.
@@ -151,6 +158,12 @@ fn compare_with_model(board: Board) {
   }
 
   var expected = if marks.values().has("undecided") { Advice.beyond_tests } else { Advice.settled }
+  for concept in order.filter(it => marks[it.id] != "in_reserve") {
+    rival = order.first_where(it => could_beat(it, concept)) else continue
+    expected = :may_change(Threat { concept, rival })
+    break
+  }
+
   var widest = -1
   for concept in order {
     for measure in Measure.all {

@@ -1,5 +1,6 @@
 // Which figure to test, so as to settle the shortlist.
 import ./concept { Concept }
+import ./contests { could_beat }
 import ./doubts { is_close_rival, remedy }
 import ./figures { Hundredths, Measure, Range }
 import ./requirements { fit }
@@ -22,23 +23,58 @@ pub fn Candidate.dollars(self, prices: Prices) -> Hundredths {
   Hundredths.units(@width(prices).ceil_div(100))
 }
 
-pub type Advice = test(Candidate) | settled | beyond_tests
+// Results could have the rival beat the concept, which would take that off the list.
+pub data Threat { concept: Concept, rival: Concept }
+
+pub type Advice = test(Candidate) | may_change(Threat) | settled | beyond_tests
 
 pub fn advise(list: Shortlist) -> Advice {
-  claim (result == :settled) == every it in list.running { list.mark(it) != :undecided }
+  spec is_decided = every it in list.running { list.mark(it) != :undecided }
+  claim (result == :settled) == (is_decided and first_threat(list) is none)
   claim if result is :test(chosen) { candidates(list).has(chosen) }
-  claim if result != :settled {
-    every other in candidates(list) {
-      result is :test(chosen) and is_preferred(chosen, other, list.terms.prices)
+  claim every other in candidates(list) {
+    result is :test(chosen) and is_preferred(chosen, other, list.terms.prices)
+  }
+
+  claim if result is :may_change(threat) { first_threat(list) == threat }
+  claim if result == :beyond_tests { first_threat(list) is none }
+
+  has_undecided = list.running.any(it => list.mark(it) == :undecided)
+  if has_undecided and widest(candidates(list), list.terms.prices) is some(chosen) {
+    return :test(chosen)
+  }
+
+  if first_threat(list) is some(threat) { return :may_change(threat) }
+  if has_undecided { :beyond_tests } else { :settled }
+}
+
+fn first_threat(list: Shortlist) -> Threat? {
+  claim if result is some(first) {
+    list.running.has(first.concept)
+      and list.running.has(first.rival)
+      and threatens(first.rival, first.concept, list)
+  }
+
+  claim every concept in list.running {
+    every rival in list.running {
+      if threatens(rival, concept, list) {
+        result is some(first)
+          and may_precede(first.concept, concept, list.terms.prices)
+          and (first.concept != concept or may_precede(first.rival, rival, list.terms.prices))
+      }
     }
   }
 
-  if list.running.all(it => list.mark(it) != :undecided) { return :settled }
-  if widest(candidates(list), list.terms.prices) is some(chosen) {
-    :test(chosen)
-  } else {
-    :beyond_tests
-  }
+  concept =
+    try list.running.first_where(it => list.running.any(rival => threatens(rival, it, list)))
+  Threat { concept, rival: try list.running.first_where(it => threatens(it, concept, list)) }
+}
+
+// A concept in reserve can be beaten without changing anyone's place.
+fn threatens(rival: Concept, concept: Concept, list: Shortlist) -> Bool {
+  list.mark(concept) != :in_reserve
+    and rival.id != concept.id
+    and could_beat(rival.figures(), concept.figures())
 }
 
 fn widest(all: [Candidate], prices: Prices) -> Candidate? {

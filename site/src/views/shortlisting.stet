@@ -68,6 +68,13 @@ view WhatToTest(list: Shortlist) {
           "Enter the result"
         </button>
       }
+      :may_change(threat) => <hgroup>
+        <h3>"A result may still change the shortlist"</h3>
+        <p class="muted">
+          "{threat.rival.name} could beat {threat.concept.name}, "
+          "which would then be out of the running."
+        </p>
+      </hgroup>
       :settled => <hgroup>
         <h3>"The shortlist is settled"</h3>
         <p class="muted">"No concept is undecided, so there's nothing to test for it."</p>
