@@ -1,11 +1,13 @@
 import json
 import test_tabs { BrowserTab, css, open_tab }
 import ../rules/samples { board_of, four_survivors, range }
-import ../visiting { enter, enter_rate, open_shortlist, rates_shown, storage_key }
+import ../visiting { enter, enter_rate, open_shortlist, ranking, rates_shown, storage_key }
 
 with test_tabs
 
 const at_first: List<Text> = ["0.40 to 0.60", "1 to 1", "0.10 to 0.10"]
+
+fn reasons(tab: BrowserTab) -> List<Text> { tab.texts(css("#settings [role=alert]")) }
 
 test "rates and places are saved, and each is one step for Undo" {
   tab = open_shortlist(four_survivors())
@@ -90,4 +92,25 @@ test "the browser asks before a reload loses a setting that's being typed" {
   if is_saved { tab.press("enter") }
   tab.reload()
   expect tab.browser_messages().has("Leave site?") == not is_saved
+}
+
+test "a refused rate is still there, with its reason, after a look at the board" {
+  set_time_limit(120s)
+  tab = open_tab("/")
+  tab.click("Shortlist")
+  marks = ranking(tab)
+  tab.type("Low noise rate", "2")
+  tab.click("Board")
+  tab.click("Shortlist")
+  expect rates_shown(tab)[1] == "2 to 1.20" and ranking(tab) == marks
+  expect reasons(tab) == ["Not saved. The low end can't be above the high end."]
+  is_given_up = each(false, true)
+  if is_given_up {
+    tab.press_in("Low noise rate", "escape")
+    expect rates_shown(tab)[1] == "0.80 to 1.20" and reasons(tab).is_empty()
+  }
+
+  tab.click("Board")
+  tab.reload()
+  expect tab.browser_messages().has("Leave site?") == not is_given_up
 }
