@@ -114,3 +114,24 @@ test "a refused rate is still there, with its reason, after a look at the board"
   tab.reload()
   expect tab.browser_messages().has("Leave site?") == not is_given_up
 }
+
+test "whatever is typed for a rate is either saved or kept in sight, whichever view comes next" {
+  set_time_limit(120s)
+  (at, rate) = each((0, "temperature"), (1, "noise"), (2, "weight"))
+  (end, text, is_good) = each(("Low", "5", false), ("High", "", false), ("High", "5", true))
+  tab = open_shortlist(four_survivors())
+  tab.type("{end} {rate} rate", text)
+  typed = rates_shown(tab)
+  views = ["Board", "Contests", "Map"]
+  for title in views {
+    tab.click(title)
+    tab.click("Shortlist")
+    expect rates_shown(tab) == typed and reasons(tab).size == if is_good { 0 } else { 1 }
+  }
+
+  tab.click(views[at])
+  tab.reload()
+  expect tab.browser_messages().has("Leave site?") == not is_good
+  tab.click("Shortlist")
+  expect rates_shown(tab) == if is_good { typed } else { at_first }
+}
