@@ -71,7 +71,8 @@ with a notice. It's one step for Undo, and can be repeated until only the first 
 one dBA and one gram are worth, each as a range, and a number of *places* from 1 to 99. They belong
 to the board, as requirements do. Nothing is marked until all three rates are set. A rate's two ends
 are saved together, at Enter or on leaving both, and emptying both clears it. One that's refused
-stays in its fields, with the reason, until it's corrected or Escape is pressed.
+stays in its fields, with the reason, across views, until it's corrected, Escape is pressed, or the
+saved rate changes. Meanwhile the marks go by the saved rate, and the browser asks before you leave.
 
 - A concept's *total* is its cost plus each other figure times its rate. One concept *outranks*
   another if its total is strictly lower for all figures and rates within their ranges, with the

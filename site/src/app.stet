@@ -4,6 +4,7 @@ import widgets/shortcuts { Command }
 import widgets/tabs
 import widgets/toasts
 import widgets/tooltips
+import ./rules/rates { Rate }
 import ./state
 import ./views/board_menu { BoardMenu, ExampleNotice, OvertakenNotice }
 import ./views/columns { Columns }
@@ -15,6 +16,7 @@ import ./views/navigation { Tab }
 import ./views/next_test { NextTest }
 import ./views/parts { AskBeforeLeaving }
 import ./views/range_map { RangeMap }
+import ./views/settings { UnsavedRate }
 import ./views/shortlisting { Shortlisting }
 
 // The board is saved in one place, which takes care not to write over another tab's work.
@@ -66,6 +68,7 @@ view Page() {
     </tabs.Panel>
     <Editor/>
     <AskBeforeLeaving has_unsaved_work={state.has_failed_to_save}/>
+    for rate in Rate.all { <UnsavedRate rate={rate}/> }
     <dialog.ConfirmDialog/>
     <toasts.ToastList/>
     <tooltips.Tooltips/>

@@ -6,6 +6,33 @@ import ../rules/rates { Rate, Rates, read_places }
 import ../state
 import ./parts { AskBeforeLeaving, MeasureIcon }
 
+// What has been typed for a rate, and not saved. An end that's none follows the board.
+data Typing { low: Text? = none, high: Text? = none, is_refused: Bool = false }
+
+var typings: List<Typing> = Rate.all.map(_ => Typing {})
+
+fn as_saved(rate: Rate) -> TypedRange {
+  state.current.rates.range(rate).map(range => TypedRange.of(:cost, range)) else TypedRange {}
+}
+
+fn in_fields(rate: Rate) -> TypedRange {
+  (typing, saved) = (@typings[Int(rate)], as_saved(rate))
+  TypedRange { best: typing.low else saved.best, worst: typing.high else saved.worst }
+}
+
+fn forget_typing(rate: Rate) { @typings[Int(rate)] = Typing {} }
+
+fn save(rate: Rate) {
+  typed = in_fields(rate)
+  if typed.rate_problem() is not none {
+    @typings[Int(rate)].is_refused = true
+    return
+  }
+
+  if typed != as_saved(rate) { state.change(it => it.set_rate(rate, typed.range())) }
+  forget_typing(rate)
+}
+
 pub view Settings() {
   <section class="panel" id="settings">
     <header>
@@ -25,43 +52,33 @@ pub view Settings() {
   </section>
 }
 
-// The two ends are saved together, at Enter or on leaving both, so that half a range never is.
-view RateFields(rate: Rate) {
-  var low: Text? = none
-  var high: Text? = none
-  var is_refused = false
+// This is drawn whichever view is showing, since a refused rate is kept until it's dealt with.
+pub view UnsavedRate(rate: Rate) {
   live saved = state.current.rates.range(rate)
-  live shown = @saved.map(range => TypedRange.of(:cost, range)) else TypedRange {}
-  live typed = TypedRange { best: @low else @shown.best, worst: @high else @shown.worst }
-
-  fn forget_typing() {
-    @low = none
-    @high = none
-    @is_refused = false
-  }
-
-  fn save() {
-    @is_refused = @typed.rate_problem() is not none
-    if @is_refused { return }
-    (which, range) = (rate, @typed.range())
-    if @typed != @shown { state.change(it => it.set_rate(which, range)) }
-    forget_typing()
-  }
 
   task give_way_to_a_new_rate {
     restart on @saved
 
-    if @is_refused { forget_typing() }
+    if @typings[Int(rate)].is_refused { forget_typing(rate) }
   }
+
+  <AskBeforeLeaving has_unsaved_work={in_fields(rate) != as_saved(rate)}/>
+}
+
+// The two ends are saved together, at Enter or on leaving both, so that half a range never is.
+view RateFields(rate: Rate) {
+  live typed = in_fields(rate)
 
   <div
     class="setting"
     id="rate-{rate.name}"
     role="group"
     aria-label="{rate.measure.label} rate"
-    on.keydown.enter={save()}
-    on.keydown.escape={forget_typing()}
-    on.focusout={if not stays_within("rate-{rate.name}", browser.event_of(event.handle)) { save() }}
+    on.keydown.enter={save(rate)}
+    on.keydown.escape={forget_typing(rate)}
+    on.focusout={
+      if not stays_within("rate-{rate.name}", browser.event_of(event.handle)) { save(rate) }
+    }
   >
     <span><MeasureIcon measure={rate.measure}/>"Dollars per {rate.per}"</span>
     <div class="ends">
@@ -71,7 +88,7 @@ view RateFields(rate: Rate) {
         inputmode="decimal"
         autocomplete="off"
         value={@typed.best}
-        on.input={@low = value}
+        on.input={@typings[Int(rate)].low = value}
       />
       <span class="muted">"to"</span>
       <input
@@ -80,14 +97,13 @@ view RateFields(rate: Rate) {
         inputmode="decimal"
         autocomplete="off"
         value={@typed.worst}
-        on.input={@high = value}
+        on.input={@typings[Int(rate)].high = value}
       />
     </div>
-    if @is_refused and @typed.rate_problem() is some(problem) {
+    if @typings[Int(rate)].is_refused and @typed.rate_problem() is some(problem) {
       <small class="danger" role="alert">"Not saved. {problem}"</small>
     }
   </div>
-  <AskBeforeLeaving has_unsaved_work={@typed != @shown}/>
 }
 
 // Whether the focus is moving to something inside the element with this id.

@@ -135,3 +135,15 @@ test "whatever is typed for a rate is either saved or kept in sight, whichever v
   tab.click("Shortlist")
   expect rates_shown(tab) == if is_good { typed } else { at_first }
 }
+
+test "a refused rate gives way to a new one from any view, and to no other change" {
+  var board = four_survivors()
+  tab = open_shortlist(board)
+  tab.type("Low noise rate", "2")
+  tab.click("Board")
+  changed = each(Rate.noise, Rate.weight)
+  board.set_rate(changed, range("3-4"))
+  tab.store(:unsent, storage_key, json.encode(board))
+  tab.click("Shortlist")
+  expect rates_shown(tab)[1] == if changed == :noise { "3 to 4" } else { "2 to 1" }
+}
