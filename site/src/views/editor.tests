@@ -106,6 +106,41 @@ test "Escape asks before it throws away typing" {
   expect tab.count(role(:dialog)) == 0
 }
 
+// Tries Escape, or else a reload, and says whether that brought a question.
+fn asks_before_leaving(tab: BrowserTab) -> Bool {
+  if each(true, false) {
+    tab.press("escape")
+    return tab.is_visible("Keep editing")
+  }
+
+  tab.reload()
+  tab.browser_messages().has("Leave site?")
+}
+
+test "a stage that's been chosen is unsaved work, until the old one is chosen again" {
+  set_time_limit(120s)
+  tab = open_tab("/")
+  tab.click("Revise Vapor chamber")
+  tab.type("Stage", "Measured")
+  is_put_back = each(false, true)
+  if is_put_back { tab.type("Stage", "Simulated") }
+  expect asks_before_leaving(tab) == not is_put_back
+}
+
+test "a stage that's been dragged to is unsaved work, which Cancel discards at once" {
+  set_time_limit(120s)
+  tab = open_tab("/")
+  tab.resize(1400, 1400)
+  tab.drag(css("#concept-5 h3"), css("#concept-1 h3"))
+  expect tab.value("Name") == "Loop heat pipe" and tab.value("Stage") == "simulated"
+  if each(true, false) {
+    expect asks_before_leaving(tab)
+  } else {
+    tab.click("Cancel")
+    expect tab.count(role(:dialog)) == 0 and names_in(tab, "sketched").has("Loop heat pipe")
+  }
+}
+
 test "saving a note doesn't undo another tab's revision" {
   (first, second) = (open_tab("/"), open_tab("/"))
   first.click("Revise Piezo jets")
