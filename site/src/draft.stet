@@ -80,8 +80,12 @@ pub fn Draft.for_concept(concept: Concept) -> Draft {
 }
 
 pub fn Draft.has_typing(self) -> Bool {
+  // The harm would be to close the editor without asking, when any field isn't as it opened.
+  claim result == not if @original is some(was) { @shows(was) } else { @is_blank() }
+
   untouched = @original.map(Draft.for_concept) else Draft {}
-  self != Draft { ..untouched, stage: @stage, may_replace: @may_replace, agreed_stage: @agreed_stage }
+  self
+    != Draft { ..untouched, stage: @stage, may_replace: @may_replace, agreed_stage: @agreed_stage }
 }
 
 pub fn Draft.estimate(self) -> Estimate? {
@@ -300,6 +304,13 @@ spec fn Draft.shows(self, concept: Concept) -> Bool {
     and @note == concept.note
     and @stage == concept.estimate.stage
     and @ranges == Measure.all.map(m => TypedRange.of(m, concept.figures().range(m)))
+}
+
+spec fn Draft.is_blank(self) -> Bool {
+  @name == ""
+    and @note == ""
+    and @stage == :sketched
+    and @ranges == Measure.all.map(_ => TypedRange {})
 }
 
 // `reopened` counts the concepts that were dropped for this one, and no longer are.
