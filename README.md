@@ -34,9 +34,10 @@ trade-offs. **Map** plots any two measures. The board is saved in the browser, a
 and opened as a file. N adds a concept, Ctrl+Z undoes and Ctrl+Shift+Z redoes.
 
 The page asks before it replaces a board that has your concepts, requirements, rates or places, and
-the browser asks before you leave with anything unsaved. If the saved board can't be read, it's
-offered as a download until you discard it. The editor's buttons stay in view while the rest of it
-scrolls, and notices keep clear of them.
+the browser asks before you leave with anything unsaved. That includes a stage that's been chosen or
+dragged to. In the editor, Escape asks too, and Cancel closes at once. If the saved board can't be
+read, it's offered as a download until you discard it. The editor's buttons stay in view while the
+rest of it scrolls, and notices keep clear of them.
 
 If a save fails, as when storage is full, the tab keeps its changes, and saves them with the next
 one that there's room for. But if another tab has saved since, it never writes over that. It clears
@@ -136,6 +137,8 @@ These are proved, in site/src/rules and site/src/draft.stet.
 - Save does nothing if a range is invalid. It never replaces a name, note, stage or range that
   another tab has saved meanwhile, unless you've agreed to that. Showing you what you'd replace is
   only tested, and so is that Save is held up for no other reason.
+- The editor counts as having unsaved work exactly when any field, the stage included, isn't as it's
+  written for the concept that was opened, or for a blank one. Asking about it is only tested.
 - Delete removes just the concept that's being edited, even if another tab has revised it meanwhile.
 - The preview lists exactly the verdicts and shortlist marks that differ between two boards. That
   those are the boards from before and after Save is only tested.

@@ -79,13 +79,13 @@ pub fn Draft.for_concept(concept: Concept) -> Draft {
   }
 }
 
-pub fn Draft.has_typing(self) -> Bool {
+pub fn Draft.has_edits(self) -> Bool {
   // The harm would be to close the editor without asking, when any field isn't as it opened.
   claim result == not if @original is some(was) { @shows(was) } else { @is_blank() }
 
   untouched = @original.map(Draft.for_concept) else Draft {}
   self
-    != Draft { ..untouched, stage: @stage, may_replace: @may_replace, agreed_stage: @agreed_stage }
+    != Draft { ..untouched, may_replace: @may_replace, agreed_stage: @agreed_stage }
 }
 
 pub fn Draft.estimate(self) -> Estimate? {
@@ -295,7 +295,7 @@ pub fn Draft.obstacle(self, board: Board) -> Obstacle? {
 
   (some(was), some(now)) = (@original, @concept_on(board)) else return :removed
   if now.estimate != was.estimate or now.earlier != was.earlier { return :revised_elsewhere }
-  if @has_typing() or @stage != was.estimate.stage { :unsaved_edits } else { none }
+  if @has_edits() { :unsaved_edits } else { none }
 }
 
 // Each field is just as the editor writes it for this concept.

@@ -25,13 +25,9 @@ pub fn enter_result(concept: Concept, measure: Measure) {
 action close_with_care() {
   skip if running
 
-  has_typing = @open_draft?.has_typing() else false
-  if not has_typing
-      or await dialog.confirm(
-        "Discard what you've typed?",
-        accept: "Discard",
-        decline: "Keep editing",
-      ) {
+  has_edits = @open_draft?.has_edits() else false
+  if not has_edits
+      or await dialog.confirm("Discard your changes?", accept: "Discard", decline: "Keep editing") {
     @open_draft = none
   }
 }
@@ -61,7 +57,7 @@ pub view Editor() {
     <dialog.Dialog class="editor" aria-labelledby="editor-title" on.close={close_with_care()}>
       <Form typed={edit typed}/>
     </dialog.Dialog>
-    <AskBeforeLeaving has_unsaved_work={typed.has_typing()}/>
+    <AskBeforeLeaving has_unsaved_work={typed.has_edits()}/>
   }
 }
 
