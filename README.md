@@ -9,14 +9,6 @@ Stet, whose pages are experimental, and it has only been tried in Chromium.
     stet test           # runs the tests, some of them in Chromium
     stet release        # writes the site to site/dist
 
-## A question for the owner
-
-**Should taking back a revision leave rejections alone?** The ticket says that the other cards stay
-where they are, and the brief that revising a rival reopens every rejection that depended on it.
-They clash when a concept is taken back while others are dropped for it, and there the brief's rule
-is kept, or an idea could stay dropped on figures that were a mistake. So taking back Twin heat
-pipes in the example reopens Skived copper block.
-
 ## Using it
 
 The first visit opens an example with made-up figures.
@@ -78,10 +70,10 @@ saved rate changes. Meanwhile the marks go by the saved rate, and the browser as
 - A concept's *total* is its cost plus each other figure times its rate. One concept *outranks*
   another if its total is strictly lower for all figures and rates within their ranges, with the
   same rates for both. One is *safe* if it surely meets every requirement.
-- Only concepts in the running count. With N places, one is **Shortlisted** if it's safe and
-  outranks all but at most N − 1 of the others, **In reserve** if at least N safe ones outrank it,
-  and otherwise **Undecided**. Cards show the marks, and the editor lists those that Save would
-  change.
+- Only concepts in the running count, so a beaten one is never shortlisted, even if that gives its
+  place to one with a higher total. With N places, one is **Shortlisted** if it's safe and outranks
+  all but at most N − 1 of the others, **In reserve** if at least N safe ones outrank it, and
+  otherwise **Undecided**. Cards show the marks, and the editor lists those that Save would change.
 - The list runs from the lowest total at the middle of every range and rate, with ties to the
   concept that was added first. Each later row shows the least and most by which its total could
   exceed the first's, rounded outward to the cent.
@@ -247,12 +239,21 @@ These are only tested:
 ## Limits
 
 - Only Undo brings back a replaced board, a deleted card or a revision that was taken back, and a
-  reload or another tab's change clears it.
+  reload or another tab's change clears it, even while a notice still offers it.
+- Delete doesn't warn that another tab has revised the concept. Nor does Save warn that another tab
+  has removed it, and it adds the concept again.
 - An open editor takes another board's concept for its own if the two have the same letter and
   exactly the same first estimate.
 - The best next test looks one test ahead, so a 1% chance of ruling something out comes before a
   pair of tests that would almost surely do it. A chance under 0.5% counts as none.
 - A repeated name gets a file refused, but is mended with no notice in a saved board.
+- Only one unreadable board is offered at a time. If there's a second before the first has been
+  discarded, the page no longer offers that once you've made a change.
+- "Enter the result" leaves the stage as it is, since a stage covers all four figures.
+- Dragging a card to Dropped doesn't drop it, and may open the editor with another stage chosen.
+- A click straight after typing a limit can miss, as saving the limit shifts the page.
+- On a phone narrower than 360 px, the editor's buttons and fields can be off the screen, above all
+  from Map, which is a little too wide even at 360 px.
 
 ## The code
 

@@ -1,5 +1,8 @@
 # Reviews
 
+Nothing in the two reviews below is still open. The ticket "Five faults that lose our work or
+mislead us" had five things fixed. The owner let the rest stand, and README.md gives them as limits.
+
 ## 2027-01-09, of 9f3f1b7
 
 I drove the built page in Chromium. On 300 random boards full of ties, the number in the running,
