@@ -189,6 +189,9 @@ These are proved, in site/src/rules and site/src/draft.stet.
   tested.
 - If none qualifies, the concept and rival that are named are the first, as described above. The
   shortlist is called settled exactly when there's no such pair and nothing is Undecided.
+- When it's called settled, or beyond what tests can settle, no results within the ranges change
+  which concepts are Shortlisted or which are Undecided. That's for any number of results, on any
+  concepts, with the same requirements, rates and places.
 
 A proof is about calls that return, so none says that the page can't panic or run out of memory.
 
@@ -258,9 +261,9 @@ These are only tested:
 ## The code
 
 site/src/rules has the rules, with no state or views, and draft.stet has the editor's. The
-shortlist's are in totals, shortlist, doubts and deciding, and what it must never do in promises.
-state.stet holds the saved board and what's derived from it, words.stet turns findings into
-sentences, and views/ draws them. proofs/ has what `stet prove` saved from its longer searches.
+shortlist's are in totals, shortlist, doubts and deciding, and what it must never do in promises and
+finality. state.stet holds the saved board and what's derived from it, words.stet turns findings
+into sentences, and views/ draws them. proofs/ has what `stet prove` saved from its longer searches.
 
 The page uses Stet's look, sortable, undo, dialog, tabs, menus, toasts, tooltips, shortcuts, uploads
 and icons. It leaves out these parts:

@@ -84,8 +84,7 @@ pub fn Draft.has_edits(self) -> Bool {
   claim result == not if @original is some(was) { @shows(was) } else { @is_blank() }
 
   untouched = @original.map(Draft.for_concept) else Draft {}
-  self
-    != Draft { ..untouched, may_replace: @may_replace, agreed_stage: @agreed_stage }
+  self != Draft { ..untouched, may_replace: @may_replace, agreed_stage: @agreed_stage }
 }
 
 pub fn Draft.estimate(self) -> Estimate? {

@@ -37,7 +37,7 @@ pub fn advise(list: Shortlist) -> Advice {
   }
 
   claim if result is :may_change(threat) { first_threat(list) == threat }
-  claim if result == :beyond_tests { first_threat(list) is none }
+  claim if result is :settled | :beyond_tests { leaves_nothing_to_test(list) }
 
   has_undecided = list.running.any(it => list.mark(it) == :undecided)
   if has_undecided and widest(candidates(list), list.terms.prices) is some(chosen) {
@@ -46,6 +46,22 @@ pub fn advise(list: Shortlist) -> Advice {
 
   if first_threat(list) is some(threat) { return :may_change(threat) }
   if has_undecided { :beyond_tests } else { :settled }
+}
+
+// Of the concepts that aren't in reserve, none straddles a limit or could be beaten, and none
+// that's undecided has a close rival that results could settle.
+pub spec fn leaves_nothing_to_test(list: Shortlist) -> Bool {
+  every it in list.running {
+    if list.mark(it) != :in_reserve {
+      (every m: Measure {
+        fit(it.figures().range(m), list.terms.requirements.limit(m)) != :may_miss
+      })
+        and every rival in list.running {
+          (rival.id == it.id or not could_beat(rival.figures(), it.figures()))
+            and not is_open_to_results(it, rival, list)
+        }
+    }
+  }
 }
 
 fn first_threat(list: Shortlist) -> Threat? {

@@ -210,3 +210,33 @@ pub proof fn best_case_is_best(
       <= most_excess_on(a.range(m), b.range(m), prices.range(m))
   }
 }
+
+// No results within the ranges undo an outranking.
+pub proof fn outranking_lasts(
+  ours: Figures,
+  theirs: Figures,
+  prices: Prices,
+  a: Figures,
+  b: Figures,
+) {
+  claim if a.is_within(ours) and b.is_within(theirs) and outranks(ours, theirs, prices) {
+    outranks(a, b, prices)
+  }
+
+  prove every m: Measure {
+    if a.is_within(ours) and b.is_within(theirs) {
+      most_excess_on(a.range(m), b.range(m), prices.range(m))
+        <= most_excess_on(ours.range(m), theirs.range(m), prices.range(m))
+    }
+  }
+}
+
+pub proof fn outranking_is_transitive(a: Figures, b: Figures, c: Figures, prices: Prices) {
+  claim if outranks(a, b, prices) and outranks(b, c, prices) { outranks(a, c, prices) }
+
+  prove every m: Measure {
+    most_excess_on(a.range(m), c.range(m), prices.range(m))
+      <= most_excess_on(a.range(m), b.range(m), prices.range(m))
+        + most_excess_on(b.range(m), c.range(m), prices.range(m))
+  }
+}
