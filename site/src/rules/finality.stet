@@ -1,5 +1,4 @@
-// The proof that once testing is said to be over, no results change who is shortlisted or
-// undecided.
+// Once testing is said to be over, no results change who is shortlisted or undecided.
 import ./beating { no_result_overturns }
 import ./board { Board }
 import ./concept { Concept }
@@ -10,8 +9,25 @@ import ./figures { Measure }
 import ./promises { marks_never_clash }
 import ./requirements { fit }
 import ./shortlist { Shortlist }
-import ./standing { hope_is_never_lost, running_is_exact, standing_of }
+import ./standing { running_is_exact, standing_of }
 import ./totals { middle_total, outranking_is_transitive, outranking_keeps_order, outranking_lasts }
+
+// The harm would be to stop testing while a result could still change what gets built.
+pub proof fn no_result_changes_it(
+  board: Board,
+  later: Board,
+  list: Shortlist,
+  next: Shortlist,
+  id: Int,
+) {
+  require Shortlist.of(board) == list and advise(list) is :settled | :beyond_tests
+  require has_only_narrowed(board, later) and Shortlist.of(later) == next
+  claim (list.marks.get(id) == :shortlisted) == (next.marks.get(id) == :shortlisted)
+  claim (list.marks.get(id) == :undecided) == (next.marks.get(id) == :undecided)
+
+  list_follows(board, later, list, next)
+  marks_stay(list, next, id)
+}
 
 // The later board has the same concepts and settings, and each range is within what it was.
 spec fn has_only_narrowed(board: Board, later: Board) -> Bool {
@@ -24,6 +40,7 @@ spec fn has_only_narrowed(board: Board, later: Board) -> Bool {
     and every id, _ in later.concepts { board.concepts.has(id) }
 }
 
+// A concept is kept if it's shortlisted or undecided.
 spec fn is_kept(concept: Concept, list: Shortlist) -> Bool { list.mark(concept) != :in_reserve }
 
 spec fn is_over(list: Shortlist) -> Bool {
@@ -60,7 +77,6 @@ proof fn reserve_rests_on_the_kept(list: Shortlist, concept: Concept) {
   above = list.running.filter(
     it => not is_kept(it, list) and (it == concept or list.terms.outranks(it, concept))
   )
-  prove above.has(concept)
   if above.min_by(it => middle_total(it.figures(), prices)) is some(top) {
     prove every it in list.running {
       if list.terms.outranks(it, top) { is_kept(it, list) and list.terms.outranks(it, concept) }
@@ -220,7 +236,6 @@ proof fn stays_out_of_reserve(list: Shortlist, later: Shortlist, was: Concept, n
     }
 
     pairs_stay(list, later, was, now)
-    outranking_keeps_order(now.figures(), now.figures(), terms.prices)
     fits_by_id(
       later.running.filter(it => is_kept(it, later) and terms.outranks(it, now)),
       list.running.filter(it => terms.is_safe(it) and terms.outranks(it, was)),
@@ -236,13 +251,6 @@ proof fn lists_the_running(board: Board, list: Shortlist) {
   }
 
   running_is_exact(board)
-}
-
-proof fn advice_is_final(board: Board, list: Shortlist) {
-  require Shortlist.of(board) == list and advise(list) is :settled | :beyond_tests
-  claim is_over(list)
-
-  lists_the_running(board, list)
 }
 
 // A concept that's beaten, or misses a requirement, can't be brought back by a result.
@@ -263,7 +271,7 @@ proof fn none_comes_back(board: Board, later: Board, was: Concept, now: Concept)
   }
 }
 
-// Whatever came to beat a safe concept, it or its own better is in the running, and could have.
+// If a safe concept came to be beaten, its rival would be one that's in the running and could have.
 proof fn kept_stays_in(board: Board, later: Board, list: Shortlist, was: Concept, now: Concept) {
   require Shortlist.of(board) == list and is_over(list) and has_only_narrowed(board, later)
   require list.running.has(was) and is_kept(was, list) and later.concepts.get(was.id) == now
@@ -277,7 +285,6 @@ proof fn kept_stays_in(board: Board, later: Board, list: Shortlist, was: Concept
 
   if standing_of(now, later).beaten_by is some(winner) {
     rival = board.concepts[winner.id]
-    hope_is_never_lost(later, now.id)
     none_comes_back(board, later, rival, winner)
     trade_off_is_final(rival.figures(), was.figures(), winner.figures(), now.figures())
     prove list.running.has(rival) and rival.id != was.id
@@ -308,6 +315,7 @@ proof fn list_follows(board: Board, later: Board, list: Shortlist, next: Shortli
   }
 }
 
+// Each concept that's still in the running has the mark that it had.
 proof fn marks_stay(list: Shortlist, later: Shortlist, id: Int) {
   require is_over(list) and follows(later, list)
   claim (list.marks.get(id) == :shortlisted) == (later.marks.get(id) == :shortlisted)
@@ -315,26 +323,8 @@ proof fn marks_stay(list: Shortlist, later: Shortlist, id: Int) {
 
   if list.running.first_where(it => it.id == id) is some(was)
       and later.running.first_where(it => it.id == id) is some(now) {
-    prove is_narrowed(now, was)
     if list.mark(was) == :shortlisted { shortlisted_stays(list, later, was, now) }
     if list.mark(was) == :undecided { undecided_stays(list, later, was, now) }
     if list.mark(was) == :in_reserve { reserve_stays(list, later, was, now) }
   }
-}
-
-pub proof fn no_result_changes_it(
-  board: Board,
-  later: Board,
-  list: Shortlist,
-  next: Shortlist,
-  id: Int,
-) {
-  require Shortlist.of(board) == list and advise(list) is :settled | :beyond_tests
-  require has_only_narrowed(board, later) and Shortlist.of(later) == next
-  claim (list.marks.get(id) == :shortlisted) == (next.marks.get(id) == :shortlisted)
-  claim (list.marks.get(id) == :undecided) == (next.marks.get(id) == :undecided)
-
-  advice_is_final(board, list)
-  list_follows(board, later, list, next)
-  marks_stay(list, next, id)
 }
