@@ -208,6 +208,7 @@ These are only tested:
 - That each Undecided concept has a reason to give, and that the figure to test is never an exact
   one. The list, marks, reasons and test are also compared with a model that tries every corner of
   the ranges, on generated boards.
+- That a refused rate stays in its fields across views.
 - That a board from before the shortlist opens, with one place and no rates.
 - That the page asks before work is lost, and that Undo, Redo and a tab whose save has failed spare
   another tab's work. The compiler does check that one function makes every save. A browser has no

@@ -68,12 +68,16 @@ fn first_threat(list: Shortlist) -> Threat? {
   claim if result is some(first) {
     list.running.has(first.concept)
       and list.running.has(first.rival)
-      and threatens(first.rival, first.concept, list)
+      and list.mark(first.concept) is some(:shortlisted | :undecided)
+      and first.rival != first.concept
+      and could_beat(first.rival.figures(), first.concept.figures())
   }
 
   claim every concept in list.running {
     every rival in list.running {
-      if threatens(rival, concept, list) {
+      if list.mark(concept) is some(:shortlisted | :undecided)
+          and rival != concept
+          and could_beat(rival.figures(), concept.figures()) {
         result is some(first)
           and may_precede(first.concept, concept, list.terms.prices)
           and (first.concept != concept or may_precede(first.rival, rival, list.terms.prices))
