@@ -1,7 +1,8 @@
-import json
 import test_tabs { css, open_tab }
 import ./rules/samples { board_of, set_rates }
-import ./visiting { enter, findings, names_in, open_with, storage_key }
+import ./visiting {
+  asks_on_reload, enter, figures_of, findings, names_in, open_with, save_elsewhere,
+}
 
 with test_tabs
 
@@ -10,8 +11,7 @@ test "a first visit shows the example, with each card under its stage" {
   expect names_in(tab, "sketched") == ["Louvered fins", "Loop heat pipe", "Piezo jets"]
   expect names_in(tab, "simulated") == ["Vapor chamber", "Graphite sheet"]
   expect names_in(tab, "measured") == ["Twin heat pipes", "Dual blowers", "Pin fin array"]
-  expect tab.texts(css("#concept-0 .figure"))
-    == ["81–82 °C", "38.5–39.5 dBA", "92–94 g", "$9.40–9.80"]
+  expect figures_of(tab, 0) == ["81–82 °C", "38.5–39.5 dBA", "92–94 g", "$9.40–9.80"]
 }
 
 test "cards say which concepts are ready, beaten or over a limit" {
@@ -118,7 +118,7 @@ test "Undo can't erase what another tab has done" {
 test "Undo can't erase a save that this tab hasn't heard of yet" {
   tab = open_tab("/")
   enter(tab, "Cost limit", "25")
-  tab.store(:unsent, storage_key, json.encode(board_of(["1 1 1 1"])), is_heard: false)
+  save_elsewhere(tab, board_of(["1 1 1 1"]), is_heard: false)
   tab.click("Undo")
   expect names_in(tab, "sketched") == ["A"]
 }
@@ -128,7 +128,7 @@ test "no run of changes, Undo and Redo loses what another tab has saved" {
   tab = open_with(board_of([]))
   for limit in ["1", "2"] { enter(tab, "Cost limit", limit) }
   tab.click("Undo")
-  tab.store(:unsent, storage_key, json.encode(board_of(["1 1 1 1"])), is_heard: each(false, true))
+  save_elsewhere(tab, board_of(["1 1 1 1"]), is_heard: each(false, true))
   for step in 0..3 {
     button = each("Undo", "Redo", "Change")
     if button == "Change" {
@@ -161,8 +161,7 @@ test "the browser asks before a reload loses typing, and not once that's saved" 
   expect tab.value(field) == "25"
   is_saved = each(false, true)
   if is_saved { tab.press("enter") }
-  tab.reload()
-  expect tab.browser_messages().has("Leave site?") == not is_saved
+  expect asks_on_reload(tab) == not is_saved
 }
 
 test "the browser asks before a reload loses changes that it couldn't store" {
@@ -172,8 +171,7 @@ test "the browser asks before a reload loses changes that it couldn't store" {
   is_still_full = each(true, false)
   tab.set_storage_full(is_still_full)
   enter(tab, "Noise limit", "50")
-  tab.reload()
-  expect tab.browser_messages().has("Leave site?") == is_still_full
+  expect asks_on_reload(tab) == is_still_full
   expect is_still_full or tab.value("Cost limit") == "25"
 }
 

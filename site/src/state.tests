@@ -3,27 +3,22 @@ import json
 import random
 import test_tabs { BrowserTab, css, open_tab, role }
 import ./rules/figures { Hundredths }
-import ./visiting { enter, storage_key, type_range }
+import ./visiting {
+  asks_on_reload, choose_from_menu, enter, figures_of, save_elsewhere, save_range, store_text,
+  text_in_storage,
+}
 
 with test_tabs
 
 const overtaken_notice = "Another tab has changed the board, so this tab's changes can't be saved. "
   + "Download this tab's board to keep them, and then reload."
 
-fn save_temperature(tab: BrowserTab, name: Str, best: Str, worst: Str) {
-  tab.click("Revise {name}")
-  type_range(tab, "temperature", best, worst)
-  tab.click("Save")
-}
-
-fn temperature(tab: BrowserTab, id: Int) -> Text { tab.texts(css("#concept-{id} .figure"))[0] }
-
 // The tab has a result for Vapor chamber that it couldn't store, and now there's room again.
 fn open_after_a_failed_save() -> BrowserTab {
   tab = open_tab("/")
   enter(tab, "Cost limit", "25")
   tab.set_storage_full(true)
-  save_temperature(tab, "Vapor chamber", "75", "76")
+  save_range(tab, "Vapor chamber", "temperature", "75", "76")
   tab.set_storage_full(false)
   tab
 }
@@ -31,15 +26,15 @@ fn open_after_a_failed_save() -> BrowserTab {
 test "after a failed save, Undo and Redo spare another tab's result" {
   set_time_limit(120s)
   (first, second) = (open_after_a_failed_save(), open_tab("/"))
-  save_temperature(second, "Louvered fins", "80", "81")
+  save_range(second, "Louvered fins", "temperature", "80", "81")
   for keys in ["ctrl+z", "ctrl+shift+z"] {
     first.press(keys)
-    expect temperature(second, 4) == "80–81 °C"
+    expect figures_of(second, 4)[0] == "80–81 °C"
   }
 
   for tab in [first, second] {
     tab.reload()
-    expect temperature(tab, 4) == "80–81 °C"
+    expect figures_of(tab, 4)[0] == "80–81 °C"
   }
 }
 
@@ -47,18 +42,17 @@ test "a tab that can no longer save says so, and its board can be downloaded" {
   set_time_limit(120s)
   (first, second) = (open_after_a_failed_save(), open_tab("/"))
   expect not first.is_visible(overtaken_notice)
-  save_temperature(second, "Louvered fins", "80", "81")
+  save_range(second, "Louvered fins", "temperature", "80", "81")
   expect first.is_visible(overtaken_notice) and first.is_disabled("Undo")
   enter(first, "Cost limit", "27")
-  expect temperature(second, 4) == "80–81 °C" and second.value("Cost limit") == "25"
+  expect figures_of(second, 4)[0] == "80–81 °C" and second.value("Cost limit") == "25"
   expect first.is_visible(overtaken_notice) and not second.is_visible(overtaken_notice)
 
   first.click("Download this tab's board")
   kept = reading.read_file(first.downloads()[0].text())
   expect kept.requirements.cost == 27 and kept.concepts[1].figures().temperature.worst == 76
-  first.reload()
-  expect first.browser_messages().has("Leave site?")
-  expect temperature(first, 4) == "80–81 °C" and not first.is_visible(overtaken_notice)
+  expect asks_on_reload(first)
+  expect figures_of(first, 4)[0] == "80–81 °C" and not first.is_visible(overtaken_notice)
 }
 
 test "with no other tab, saving resumes once there's room, and Undo works" {
@@ -70,7 +64,7 @@ test "with no other tab, saving resumes once there's room, and Undo works" {
   expect not tab.is_visible(overtaken_notice)
   tab.reload()
   expect tab.value("Cost limit") == if undone == 0 { "27" } else { "25" }
-  expect temperature(tab, 1) == if undone == 2 { "74–79 °C" } else { "75–76 °C" }
+  expect figures_of(tab, 1)[0] == if undone == 2 { "74–79 °C" } else { "75–76 °C" }
 }
 
 test "reversing a failed change by hand leaves nothing for Undo to erase a result with" {
@@ -80,14 +74,14 @@ test "reversing a failed change by hand leaves nothing for Undo to erase a resul
   first.set_storage_full(true)
   enter(first, "Cost limit", "26")
   first.set_storage_full(false)
-  save_temperature(second, "Louvered fins", "80", "81")
+  save_range(second, "Louvered fins", "temperature", "80", "81")
   enter(first, "Cost limit", "25")
-  expect temperature(first, 4) == "80–81 °C" and first.is_disabled("Undo")
+  expect figures_of(first, 4)[0] == "80–81 °C" and first.is_disabled("Undo")
 }
 
 fn open_unreadable_after_a_failed_save() -> BrowserTab {
   tab = open_tab("/")
-  tab.store(:unsent, storage_key, "damaged")
+  store_text(tab, "damaged")
   tab.set_storage_full(true)
   enter(tab, "Cost limit", "25")
   tab.set_storage_full(false)
@@ -97,11 +91,11 @@ fn open_unreadable_after_a_failed_save() -> BrowserTab {
 test "after a failed save, discarding an unreadable board spares the one that has replaced it" {
   set_time_limit(120s)
   (first, second) = (open_unreadable_after_a_failed_save(), open_tab("/"))
-  save_temperature(second, "Louvered fins", "80", "81")
+  save_range(second, "Louvered fins", "temperature", "80", "81")
   first.click("Discard it")
   first.click("Discard")
   second.reload()
-  expect temperature(second, 4) == "80–81 °C"
+  expect figures_of(second, 4)[0] == "80–81 °C"
   expect not first.is_visible("Discard it") and not second.is_visible("Discard it")
 }
 
@@ -118,9 +112,7 @@ test "saving resumes once an unreadable board has been discarded, and no other t
 
 type Step = change | undo | redo | start_again | discard | fill_or_free | save_elsewhere
 
-fn stored_board(tab: BrowserTab) -> Board? {
-  reading.read_saved(try tab.stored(:unsent, storage_key))
-}
+fn stored_board(tab: BrowserTab) -> Board? { reading.read_saved(try text_in_storage(tab)) }
 
 fn click_if_offered(tab: BrowserTab, button: Str) {
   if tab.is_visible(role(:button, button)) { tab.click(button) }
@@ -147,8 +139,7 @@ fn play_after_a_failed_save(tab: BrowserTab, edit rng: random.Rng) {
       // Any tab may replace the whole board when it's told to, with what it hasn't yet heard of.
       :start_again => if is_heard {
         if theirs is some(limit) and tab.value("Weight limit") == "{limit}" { theirs = none }
-        tab.click("More")
-        tab.click("Start an empty board")
+        choose_from_menu(tab, "Start an empty board")
         click_if_offered(tab, "Replace")
       }
       :discard => for button in ["Discard it", "Discard"] { click_if_offered(tab, button) }
@@ -161,7 +152,7 @@ fn play_after_a_failed_save(tab: BrowserTab, edit rng: random.Rng) {
         board.set_limit(:weight, Hundredths.units(100 * turn))
         board.set_limit(:cost, 9)
         is_heard = rng.below(2) == 0
-        tab.store(:unsent, storage_key, json.encode(board), is_heard: is_heard)
+        save_elsewhere(tab, board, is_heard: is_heard)
         theirs = turn
       }
     }
@@ -178,7 +169,7 @@ test "after a failed save, no steps lose another tab's work, or stop saving with
   tab = open_tab("/")
   for first in [json.encode(Board()), "damaged", json.encode(Board())] {
     tab.set_storage_full(false)
-    tab.store(:unsent, storage_key, first)
+    store_text(tab, first)
     tab.reload()
     play_after_a_failed_save(tab, edit rng)
   }

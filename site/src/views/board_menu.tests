@@ -4,8 +4,8 @@ import ../example
 import ../rules/figures { Measure }
 import ../rules/samples { board_of, four_survivors, old_file, range }
 import ../visiting {
-  choose_file, enter, findings, names_in, open_shortlist, open_with, ranking, rates_shown,
-  storage_key,
+  choose_file, choose_from_menu, enter, findings, has_stored, names_in, open_shortlist, open_with,
+  ranking, rates_shown, send_to_colleague, store_text,
 }
 
 with test_tabs
@@ -13,10 +13,7 @@ with test_tabs
 test "a downloaded board opens in another browser" {
   tab = open_tab("/")
   tab.click("Drop Pin fin array")
-  tab.click("More")
-  tab.click("Download this board")
-  other = open_tab("/", browser: "colleague")
-  choose_file(other, tab.downloads()[0].body)
+  other = send_to_colleague(tab)
   expect findings(other, 8) == ["Dropped for Twin heat pipes."]
 }
 
@@ -25,10 +22,7 @@ test "rates, places and marks outlast a reload, and go with a downloaded board" 
   places = each("1", "3")
   enter(tab, "Places", places)
   before = ranking(tab)
-  tab.click("More")
-  tab.click("Download this board")
-  other = open_tab("/", browser: "colleague")
-  choose_file(other, tab.downloads()[0].body)
+  other = send_to_colleague(tab)
   tab.reload()
   for it in [tab, other] {
     it.click("Shortlist")
@@ -67,11 +61,7 @@ test "a file with a blank or a repeated name is refused, and the page says which
 
 test "a board that was saved with a repeated name still opens, and can be changed" {
   tab = open_tab("/")
-  tab.store(
-    :unsent,
-    storage_key,
-    json.encode(example.laptop()).replace("Dual blowers", "Twin heat pipes"),
-  )
+  store_text(tab, json.encode(example.laptop()).replace("Dual blowers", "Twin heat pipes"))
   tab.click("Drop Pin fin array")
   tab.reload()
   expect names_in(tab, "measured") == ["Twin heat pipes", "Twin heat pipes 2"]
@@ -82,8 +72,7 @@ test "work is only replaced after asking, and Undo brings it back" {
   tab = open_tab("/")
   tab.click("Restore Skived copper block")
   for (answer, left) in [("Cancel", 9), ("Replace", 0)] {
-    tab.click("More")
-    tab.click("Start an empty board")
+    choose_from_menu(tab, "Start an empty board")
     tab.click(answer)
     expect tab.count(css(".concept")) == left
   }
@@ -97,8 +86,7 @@ test "a file or the example doesn't replace work without asking either" {
   if each(true, false) {
     choose_file(tab, json.encode(example.laptop()).bytes)
   } else {
-    tab.click("More")
-    tab.click("Load the example")
+    choose_from_menu(tab, "Load the example")
   }
 
   answer = each("Cancel", "Replace")
@@ -120,8 +108,7 @@ test "requirements aren't replaced without asking, though there are no concepts 
   tab = open_tab("/")
   tab.click("start your own")
   enter(tab, "Cost limit", "25")
-  tab.click("More")
-  tab.click("Load the example")
+  choose_from_menu(tab, "Load the example")
   expect tab.is_visible("Replace this board?")
 }
 
@@ -129,8 +116,7 @@ test "a rate or the places alone count as work" {
   var board = board_of([])
   if each(true, false) { board.set_rate(:noise, range("0")) } else { board.set_places(2) }
   tab = open_with(board)
-  tab.click("More")
-  tab.click("Load the example")
+  choose_from_menu(tab, "Load the example")
   expect tab.is_visible("Replace this board?")
 }
 
@@ -144,15 +130,12 @@ test "each way of replacing a board asks exactly when something has been entered
   if way == "Open a file" {
     choose_file(tab, json.encode(example.laptop()).bytes)
   } else {
-    tab.click("More")
-    tab.click(way)
+    choose_from_menu(tab, way)
   }
 
   has_work = has_concept or limited is not none
   expect tab.is_visible("Replace this board?") == has_work
-  if has_work {
-    expect tab.stored(:unsent, storage_key) == json.encode(board)
-  }
+  if has_work { expect has_stored(tab, board) }
 }
 
 test "each view of an empty board says so" {
@@ -168,13 +151,13 @@ test "each view of an empty board says so" {
 
 test "a saved board that can't be read is reported" {
   tab = open_tab("/")
-  tab.store(:unsent, storage_key, "damaged")
+  store_text(tab, "damaged")
   expect tab.is_visible("The board that was saved in this browser couldn't be read.")
 }
 
 test "a saved board that can't be read can be downloaded" {
   tab = open_tab("/")
-  tab.store(:unsent, storage_key, "damaged")
+  store_text(tab, "damaged")
   tab.click("Download it")
   expect tab.downloads()[0].text() == "damaged"
 }
@@ -182,7 +165,7 @@ test "a saved board that can't be read can be downloaded" {
 test "an unreadable board stays on offer, whatever is done, until it's discarded" {
   set_time_limit(120s)
   tab = open_tab("/")
-  tab.store(:unsent, storage_key, "damaged")
+  store_text(tab, "damaged")
   tab.click(each("Restore Skived copper block", "start your own", "Board"))
   if tab.is_enabled("Undo") and each(false, true) { tab.click("Undo") }
   if each(false, true) { tab.reload() }

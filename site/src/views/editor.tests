@@ -1,8 +1,10 @@
-import json
 import test_tabs { BoundingBox, BrowserTab, becomes_true, css, open_tab, role }
 import ../rules/concept { Estimate, Stage }
 import ../rules/samples { board_of }
-import ../visiting { enter, findings, names_in, open_with, storage_key, type_range }
+import ../visiting {
+  asks_on_reload, enter, figures_of, findings, names_in, note_of, open_with, revise_in_two_tabs,
+  save_elsewhere, save_range, type_range,
+}
 
 with test_tabs
 
@@ -15,7 +17,7 @@ test "a new concept is judged as soon as it's added" {
   type_range(tab, "weight", "58", "58")
   type_range(tab, "cost", "14.5", "14.99")
   tab.click("Save")
-  expect tab.texts(css("#concept-9 .figure")) == ["70–83 °C", "25–30 dBA", "58 g", "$14.50–14.99"]
+  expect figures_of(tab, 9) == ["70–83 °C", "25–30 dBA", "58 g", "$14.50–14.99"]
   expect findings(tab, 6) == ["Beaten by Foam."]
 }
 
@@ -113,8 +115,7 @@ fn asks_before_leaving(tab: BrowserTab) -> Bool {
     return tab.is_visible("Keep editing")
   }
 
-  tab.reload()
-  tab.browser_messages().has("Leave site?")
+  asks_on_reload(tab)
 }
 
 test "a stage that's been chosen is unsaved work, until the old one is chosen again" {
@@ -145,51 +146,43 @@ test "saving a note doesn't undo another tab's revision" {
   (first, second) = (open_tab("/"), open_tab("/"))
   first.click("Revise Piezo jets")
   first.type("Note", "Ask the supplier.")
-  second.click("Revise Piezo jets")
-  type_range(second, "cost", "15", "16")
-  second.click("Save")
+  save_range(second, "Piezo jets", "cost", "15", "16")
   first.click("Save")
   expect findings(second, 6) == ["May go over on temperature."]
   expect second.is_visible("Ask the supplier.")
 }
 
 test "saving a concept that another tab has deleted adds it again" {
-  (first, second) = (open_tab("/"), open_tab("/"))
-  first.click("Revise Louvered fins")
-  second.click("Revise Louvered fins")
+  (first, second) = revise_in_two_tabs("Louvered fins")
   second.click("Delete")
   first.click("Save")
   expect names_in(second, "sketched") == ["Loop heat pipe", "Piezo jets", "Louvered fins"]
 }
 
 test "two tabs can revise different figures of one concept at once" {
-  (first, second) = (open_tab("/"), open_tab("/"))
-  first.click("Revise Piezo jets")
-  second.click("Revise Piezo jets")
+  (first, second) = revise_in_two_tabs("Piezo jets")
   type_range(first, "noise", "31", "32")
   type_range(second, "cost", "15", "16")
   second.click("Save")
   first.click("Save")
-  expect second.texts(css("#concept-6 .figure")) == ["83–92 °C", "31–32 dBA", "58–78 g", "$15–16"]
+  expect figures_of(second, 6) == ["83–92 °C", "31–32 dBA", "58–78 g", "$15–16"]
 }
 
 test "a concept that another tab has both renamed and revised is still the one that's saved" {
-  (first, second) = (open_tab("/"), open_tab("/"))
-  first.click("Revise Piezo jets")
-  second.click("Revise Piezo jets")
+  (first, second) = revise_in_two_tabs("Piezo jets")
   second.type("Name", "Jets")
   type_range(second, "cost", "15", "16")
   second.click("Save")
   type_range(first, "noise", "31", "32")
   first.click("Save")
   expect names_in(first, "sketched") == ["Louvered fins", "Loop heat pipe", "Jets"]
-  expect first.texts(css("#concept-6 .figure")) == ["83–92 °C", "31–32 dBA", "58–78 g", "$15–16"]
+  expect figures_of(first, 6) == ["83–92 °C", "31–32 dBA", "58–78 g", "$15–16"]
 }
 
 test "once the board has been replaced, Delete spares the concept that has taken the id" {
   tab = open_tab("/")
   tab.click("Revise Twin heat pipes")
-  tab.store(:unsent, storage_key, json.encode(board_of(["1 1 1 1"])))
+  save_elsewhere(tab, board_of(["1 1 1 1"]))
   tab.click("Delete")
   expect names_in(tab, "sketched") == ["A"]
 }
@@ -197,7 +190,7 @@ test "once the board has been replaced, Delete spares the concept that has taken
 test "once the board has been replaced, the name of the concept that has the id is taken too" {
   tab = open_tab("/")
   tab.click("Revise Twin heat pipes")
-  tab.store(:unsent, storage_key, json.encode(board_of(["1 1 1 1"])))
+  save_elsewhere(tab, board_of(["1 1 1 1"]))
   tab.type("Name", "A")
   tab.click("Save")
   expect tab.texts(css("form [role=alert]")) == ["Another concept has that name."]
@@ -218,8 +211,7 @@ test "Save alone doesn't replace a note or a range that another tab has saved" {
   (first, second) = (open_tab("/"), open_tab("/"))
   edit_in_both(first, second)
   first.click("Save")
-  expect second.texts(css("#concept-0 :is(.note, .figure)"))[..2]
-    == ["Dries out when tilted.", "81–87 °C"]
+  expect note_of(second, 0) == "Dries out when tilted." and figures_of(second, 0)[0] == "81–87 °C"
   expect findings(second, 8).is_empty() and first.value("Note") == "Ask the supplier."
 }
 
@@ -234,8 +226,7 @@ test "the editor shows what another tab saved, and replaces it once that's agree
     == ["Skived copper block", "Loop heat pipe", "Pin fin array"]
   first.click("Replace that with mine")
   first.click("Save")
-  expect second.texts(css("#concept-0 :is(.note, .figure)"))[..2]
-    == ["Ask the supplier.", "80–82 °C"]
+  expect note_of(second, 0) == "Ask the supplier." and figures_of(second, 0)[0] == "80–82 °C"
 }
 
 test "agreeing to replace one change doesn't cover the next, even if that hasn't been heard of" {
@@ -245,19 +236,13 @@ test "agreeing to replace one change doesn't cover the next, even if that hasn't
   tab.type("Name", "Foam")
   tab.type("Stage", "Simulated")
   board.describe(0, "Fins", "")
-  tab.store(:unsent, storage_key, json.encode(board))
+  save_elsewhere(tab, board)
   tab.click("Replace that with mine")
   board.revise(0, Estimate { ..board.concepts[0].estimate, stage: :measured })
-  tab.store(:unsent, storage_key, json.encode(board), is_heard: each(true, false))
+  save_elsewhere(tab, board, is_heard: each(true, false))
   tab.click("Save")
   expect tab.texts(css(".clashes li")) == ["Name: Fins", "Stage: Measured"]
   expect tab.is_focused("Replace that with mine") and not tab.is_checked("Replace that with mine")
-}
-
-fn revise_chamber_in_two_tabs() -> (BrowserTab, BrowserTab) {
-  (first, second) = (open_tab("/"), open_tab("/"))
-  for tab in [first, second] { tab.click("Revise Vapor chamber") }
-  (first, second)
 }
 
 fn save_as_measured(tab: BrowserTab) {
@@ -266,23 +251,19 @@ fn save_as_measured(tab: BrowserTab) {
   tab.click("Save")
 }
 
-// Vapor chamber's column, temperature and noise.
-fn chamber(tab: BrowserTab) -> Text {
-  stage = Stage.all.first_where(it => names_in(tab, it.name).has("Vapor chamber"))
-  "{stage?.label else "Gone"}: {tab.texts(css("#concept-1 .figure"))[..2].join(", ")}"
-}
-
 test "a simulated range isn't saved as measured, when another tab has moved the card on" {
   set_time_limit(120s)
-  (first, second) = revise_chamber_in_two_tabs()
+  (first, second) = revise_in_two_tabs("Vapor chamber")
   save_as_measured(second)
   type_range(first, "temperature", "75", "76")
   first.click("Save")
-  expect chamber(second) == "Measured: 74–79 °C, 37 dBA"
+  expect names_in(second, "measured").has("Vapor chamber")
+  expect figures_of(second, 1)[..2] == ["74–79 °C", "37 dBA"]
   expect first.texts(css(".clashes li")) == ["Stage: Measured", "Noise: 37 dBA"]
   first.click("Replace that with mine")
   first.click("Save")
-  expect chamber(second) == "Simulated: 75–76 °C, 37 dBA"
+  expect names_in(second, "simulated").has("Vapor chamber")
+  expect figures_of(second, 1)[..2] == ["75–76 °C", "37 dBA"]
   expect not second.has_text(css("#concept-1"), "Ready to prototype")
   first.click("Revise Vapor chamber")
   expect first.texts(css("#range-noise li"))
@@ -291,7 +272,7 @@ test "a simulated range isn't saved as measured, when another tab has moved the 
 
 test "Save doesn't ask if both tabs chose the stage, or this one only changed the note" {
   set_time_limit(120s)
-  (first, second) = revise_chamber_in_two_tabs()
+  (first, second) = revise_in_two_tabs("Vapor chamber")
   save_as_measured(second)
   has_result = each(true, false)
   if has_result {
@@ -303,33 +284,37 @@ test "Save doesn't ask if both tabs chose the stage, or this one only changed th
 
   first.click("Save")
   expect first.count(role(:dialog)) == 0
-  expect chamber(second) == "Measured: {if has_result { "75–76" } else { "74–79" }} °C, 37 dBA"
+  expect names_in(second, "measured").has("Vapor chamber")
+  expect figures_of(second, 1)[..2] == [if has_result { "75–76 °C" } else { "74–79 °C" }, "37 dBA"]
 }
 
 test "another tab's simulated range is only made measured once that's agreed" {
   set_time_limit(120s)
-  (first, second) = revise_chamber_in_two_tabs()
+  (first, second) = revise_in_two_tabs("Vapor chamber")
   type_range(second, "temperature", "75", "76")
   second.click("Save")
   if each(true, false) {
     first.type("Stage", "Measured")
     first.click("Save")
-    expect chamber(second) == "Simulated: 75–76 °C, 36–38 dBA"
+    expect names_in(second, "simulated").has("Vapor chamber")
+    expect figures_of(second, 1)[..2] == ["75–76 °C", "36–38 dBA"]
     expect first.texts(css(".clashes li")) == ["Stage: Simulated", "Temperature: 75–76 °C"]
     expect first.has_text(css(".clashes"), "Saving makes it Measured.")
     first.click("Replace that with mine")
     first.click("Save")
-    expect chamber(second) == "Measured: 75–76 °C, 36–38 dBA"
+    expect names_in(second, "measured").has("Vapor chamber")
+    expect figures_of(second, 1)[..2] == ["75–76 °C", "36–38 dBA"]
   } else {
     type_range(first, "noise", "37", "37")
     first.click("Save")
-    expect chamber(second) == "Simulated: 75–76 °C, 37 dBA"
+    expect names_in(second, "simulated").has("Vapor chamber")
+    expect figures_of(second, 1)[..2] == ["75–76 °C", "37 dBA"]
   }
 }
 
 test "agreeing to replace a note doesn't cover a stage that's chosen afterwards" {
   set_time_limit(120s)
-  (first, second) = revise_chamber_in_two_tabs()
+  (first, second) = revise_in_two_tabs("Vapor chamber")
   second.type("Note", "Dries out when tilted.")
   type_range(second, "temperature", "75", "76")
   second.click("Save")
@@ -337,7 +322,8 @@ test "agreeing to replace a note doesn't cover a stage that's chosen afterwards"
   first.click("Replace that with mine")
   first.type("Stage", "Measured")
   first.click("Save")
-  expect chamber(second) == "Simulated: 75–76 °C, 36–38 dBA"
+  expect names_in(second, "simulated").has("Vapor chamber")
+  expect figures_of(second, 1)[..2] == ["75–76 °C", "36–38 dBA"]
   expect not first.is_checked("Replace that with mine")
 }
 
@@ -345,7 +331,7 @@ test "Save and Delete spare another board's concept that has the same id and nam
   tab = open_with(board_of(["70-80 30 50 5"]))
   tab.click("Revise A")
   tab.type("Best temperature", "75")
-  tab.store(:unsent, storage_key, json.encode(board_of(["10 10 10 10"])))
+  save_elsewhere(tab, board_of(["10 10 10 10"]))
   tab.click(each("Delete", "Save"))
   expect tab.texts(css(".concept .figure")) == ["10 °C", "10 dBA", "10 g", "$10"]
 }
@@ -363,11 +349,6 @@ test "Save and Delete still find a concept after another tab's Undo" {
   expect names_in(first, "sketched").size == left
 }
 
-fn do_overlap(tab: BrowserTab, first: Str, second: Str) -> Bool {
-  (a, b) = (tab.bounding_box(first), tab.bounding_box(second))
-  a.x < b.x + b.width and b.x < a.x + a.width and a.y < b.y + b.height and b.y < a.y + a.height
-}
-
 test "notices don't cover the editor's buttons, however many there are" {
   set_time_limit(120s)
   (width, height) = each((1280, 720), (1024, 600), (360, 640))
@@ -380,8 +361,9 @@ test "notices don't cover the editor's buttons, however many there are" {
   for button in ["Delete", "Take back last revision", "Cancel", "Save"] {
     tab.focus(button)
     expect tab.has_text(css(".toasts"), "Dropped Pin fin array.")
-    expect not do_overlap(tab, css(".toasts"), button)
-    expect not do_overlap(tab, css("#notices"), button)
+    for notices in [css(".toasts"), css("#notices")] {
+      expect not tab.bounding_box(notices).overlaps(tab.bounding_box(button))
+    }
   }
 }
 

@@ -1,7 +1,9 @@
-import json
 import test_tabs { BrowserTab, css, open_tab }
 import ../rules/samples { board_of, four_survivors, range }
-import ../visiting { enter, enter_rate, open_shortlist, ranking, rates_shown, storage_key }
+import ../visiting {
+  asks_on_reload, enter, enter_rate, has_stored, open_shortlist, ranking, rates_shown,
+  save_elsewhere,
+}
 
 with test_tabs
 
@@ -41,7 +43,7 @@ test "a bad rate is refused with a reason, and changes nothing" {
   tab = open_shortlist(four_survivors())
   enter_rate(tab, "temperature", low, high)
   expect tab.texts(css("#settings [role=alert]")) == ["Not saved. {reason}"]
-  expect tab.stored(:unsent, storage_key) == json.encode(four_survivors())
+  expect has_stored(tab, four_survivors())
   if each(true, false) {
     tab.press("escape")
     expect rates_shown(tab) == at_first
@@ -75,10 +77,10 @@ test "two tabs can change the settings at once" {
   tab = open_shortlist(board)
   tab.type("Low temperature rate", "0.45")
   board.set_rate(:temperature, range("0.40-0.90"))
-  tab.store(:unsent, storage_key, json.encode(board))
+  save_elsewhere(tab, board)
   board.set_rate(:noise, range("2"))
   board.set_places(2)
-  tab.store(:unsent, storage_key, json.encode(board), is_heard: each(true, false))
+  save_elsewhere(tab, board, is_heard: each(true, false))
   tab.press("enter")
   expect rates_shown(tab) == ["0.45 to 0.90", "2 to 2", "0.10 to 0.10"]
   expect tab.value("Places") == "2"
@@ -90,8 +92,7 @@ test "the browser asks before a reload loses a setting that's being typed" {
   tab.press("5")
   is_saved = each(false, true)
   if is_saved { tab.press("enter") }
-  tab.reload()
-  expect tab.browser_messages().has("Leave site?") == not is_saved
+  expect asks_on_reload(tab) == not is_saved
 }
 
 test "a refused rate is still there, with its reason, after a look at the board" {
@@ -111,8 +112,7 @@ test "a refused rate is still there, with its reason, after a look at the board"
   }
 
   tab.click("Board")
-  tab.reload()
-  expect tab.browser_messages().has("Leave site?") == not is_given_up
+  expect asks_on_reload(tab) == not is_given_up
 }
 
 test "whatever is typed for a rate is either saved or kept in sight, whichever view comes next" {
@@ -130,8 +130,7 @@ test "whatever is typed for a rate is either saved or kept in sight, whichever v
   }
 
   tab.click(views[at])
-  tab.reload()
-  expect tab.browser_messages().has("Leave site?") == not is_good
+  expect asks_on_reload(tab) == not is_good
   tab.click("Shortlist")
   expect rates_shown(tab) == if is_good { typed } else { at_first }
 }
@@ -143,7 +142,7 @@ test "a refused rate gives way to a new one from any view, and to no other chang
   tab.click("Board")
   changed = each(Rate.noise, Rate.weight)
   board.set_rate(changed, range("3-4"))
-  tab.store(:unsent, storage_key, json.encode(board))
+  save_elsewhere(tab, board)
   tab.click("Shortlist")
   expect rates_shown(tab)[1] == if changed == :noise { "3 to 4" } else { "2 to 1" }
 }

@@ -1,9 +1,10 @@
-import json
 import test_tabs { BrowserTab, css, open_tab }
 import ../rules/board { Board }
 import ../rules/concept { Estimate }
 import ../rules/samples { board_of, four_survivors, ranges, set_rates }
-import ../visiting { enter, enter_rate, open_shortlist, ranking, storage_key, type_range }
+import ../visiting {
+  badges_of, enter, enter_rate, open_shortlist, ranking, save_elsewhere, type_range,
+}
 
 with test_tabs
 
@@ -33,8 +34,8 @@ test "the list runs from the lowest total, and a card has the same mark as its r
     == ["Piezo: Undecided", "Pipes: Undecided", "Chamber: Undecided", "Blowers: In reserve"]
   expect excesses(tab) == ["$5.20 to $10.60 more", "$5.40 to $11 more", "$11.20 to $15.40 more"]
   tab.click("Board")
-  expect tab.texts(css("#concept-2 .badge")) == ["Undecided"]
-  expect tab.texts(css("#concept-3 .badge")) == ["Ready to prototype", "In reserve"]
+  expect badges_of(tab, 2) == ["Undecided"]
+  expect badges_of(tab, 3) == ["Ready to prototype", "In reserve"]
   expect tab.count(css("button", text: "Drop")) == 0
 }
 
@@ -53,7 +54,7 @@ test "a concept that's out of the running has no mark, and isn't listed" {
   expect ranking(tab) == ["Pipes: Undecided", "Chamber: Undecided", "Blowers: In reserve"]
   expect excesses(tab) == ["From $2 less to $2.20 more", "$3.80 to $6.60 more"]
   tab.click("Board")
-  expect tab.texts(css("#concept-2 .badge")) == ["Misses a requirement"]
+  expect badges_of(tab, 2) == ["Misses a requirement"]
 }
 
 test "the bars share a scale, with a line at the first's total" {
@@ -205,7 +206,7 @@ test "a shortlisted rival's figure can be the test, and one in reserve's can't" 
   expect advice(tab) == "Simulate the cost of A"
 
   changed = revised(revised(board, 0, "2 3 1 10.50-12"), 1, "1 3 2 7-11")
-  tab.store(:unsent, storage_key, json.encode(changed))
+  save_elsewhere(tab, changed)
   expect ranking(tab)[0] == "B: Shortlisted" and advice(tab) == "Simulate the cost of B"
 }
 

@@ -4,7 +4,10 @@ import test_tabs { BrowserTab, css, open_tab, role }
 import ../example
 import ../rules/concept { Estimate, Stage }
 import ../rules/samples { board_of }
-import ../visiting { choose_file, findings, names_in, ranking, storage_key, type_range }
+import ../visiting {
+  badges_of, figures_of, findings, has_stored, names_in, note_of, ranking, revise_in_two_tabs,
+  save_elsewhere, save_range, send_to_colleague, type_range,
+}
 
 with test_tabs
 
@@ -19,10 +22,6 @@ fn take_back(tab: BrowserTab, name: Str) {
   expect tab.count(role(:dialog)) == 0
 }
 
-fn figures(tab: BrowserTab, id: Int) -> List<Text> { tab.texts(css("#concept-{id} .figure")) }
-
-fn badges(tab: BrowserTab, id: Int) -> List<Text> { tab.texts(css("#concept-{id} .badge")) }
-
 fn temperature_trail(tab: BrowserTab, name: Str) -> List<Text> {
   tab.click("Revise {name}")
   rows = tab.texts(css("#range-temperature li"))
@@ -34,13 +33,13 @@ fn reason(tab: BrowserTab) -> Text { tab.texts(css("#obstacle")).join("") }
 
 test "Graphite sheet goes back to its sketch, and into the running" {
   tab = open_tab("/")
-  expect badges(tab, 2) == ["Misses a requirement"]
+  expect badges_of(tab, 2) == ["Misses a requirement"]
   take_back(tab, "Graphite sheet")
   expect tab.is_visible(
     "Took back the last revision of Graphite sheet. Undo brings the revision back."
   )
-  expect figures(tab, 2) == ["85–98 °C", "29–34 dBA", "50–70 g", "$5–9"]
-  expect badges(tab, 2) == ["Undecided"] and tab.is_visible("7 of 9 still in the running")
+  expect figures_of(tab, 2) == ["85–98 °C", "29–34 dBA", "50–70 g", "$5–9"]
+  expect badges_of(tab, 2) == ["Undecided"] and tab.is_visible("7 of 9 still in the running")
   expect names_in(tab, "sketched")
     == ["Graphite sheet", "Louvered fins", "Loop heat pipe", "Piezo jets"]
   expect names_in(tab, "simulated") == ["Vapor chamber"]
@@ -59,12 +58,12 @@ test "taking back is one step for Undo and Redo" {
   tab = open_tab("/")
   take_back(tab, "Dual blowers")
   for _ in 0..2 {
-    expect names_in(tab, "simulated").has("Dual blowers") and badges(tab, 7) == ["Undecided"]
-    expect figures(tab, 7) == ["75–81 °C", "38–42 dBA", "102–114 g", "$15–18"]
+    expect names_in(tab, "simulated").has("Dual blowers") and badges_of(tab, 7) == ["Undecided"]
+    expect figures_of(tab, 7) == ["75–81 °C", "38–42 dBA", "102–114 g", "$15–18"]
     expect temperature_trail(tab, "Dual blowers") == ["Simulated 75–81 °C"]
     tab.click("Undo")
     expect tab.is_disabled("Undo") and names_in(tab, "measured").has("Dual blowers")
-    expect badges(tab, 7) == ["Ready to prototype", "In reserve"]
+    expect badges_of(tab, 7) == ["Ready to prototype", "In reserve"]
     expect temperature_trail(tab, "Dual blowers") == ["Simulated 75–81 °C", "Measured 77–78.5 °C"]
     tab.click("Redo")
   }
@@ -77,24 +76,21 @@ test "a slip is taken back after a reload, for good, and the name that came with
   tab.type("Stage", "Measured")
   type_range(tab, "temperature", "750", "760")
   tab.click("Save")
-  expect badges(tab, 1) == ["Misses a requirement"]
+  expect badges_of(tab, 1) == ["Misses a requirement"]
   expect tab.is_visible("5 of 9 still in the running")
   tab.reload()
   take_back(tab, "Flat chamber")
-  expect names_in(tab, "simulated").has("Flat chamber") and figures(tab, 1)[0] == "74–79 °C"
+  expect names_in(tab, "simulated").has("Flat chamber") and figures_of(tab, 1)[0] == "74–79 °C"
   expect tab.is_visible("6 of 9 still in the running")
 
   trail: List<Text> = ["Sketched 72–83 °C", "Simulated 74–79 °C"]
   expect temperature_trail(tab, "Flat chamber") == trail
   tab.reload()
-  tab.click("More")
-  tab.click("Download this board")
-  other = open_tab("/", browser: "colleague")
-  choose_file(other, tab.downloads()[0].body)
+  other = send_to_colleague(tab)
   for it in [tab, other] {
     expect temperature_trail(it, "Flat chamber") == trail
     take_back(it, "Flat chamber")
-    expect names_in(it, "sketched").has("Flat chamber") and figures(it, 1)[0] == "72–83 °C"
+    expect names_in(it, "sketched").has("Flat chamber") and figures_of(it, 1)[0] == "72–83 °C"
   }
 }
 
@@ -112,7 +108,7 @@ test "there's no button until there's a revision, which a note isn't and a stage
 
   take_back(tab, "Louvered fins")
   expect names_in(tab, "sketched").has("Louvered fins")
-  expect tab.texts(css("#concept-4 .note")) == ["Ask the supplier."]
+  expect note_of(tab, 4) == "Ask the supplier."
 }
 
 test "any unsaved change disables the button, with the reason, until it's changed back" {
@@ -143,9 +139,7 @@ test "nothing is taken back once another tab has replaced the revision" {
   (first, second) = (open_tab("/"), open_tab("/"))
   first.click("Revise Dual blowers")
   take_back(second, "Dual blowers")
-  second.click("Revise Dual blowers")
-  type_range(second, "temperature", "76", "80")
-  second.click("Save")
+  save_range(second, "Dual blowers", "temperature", "76", "80")
   expect first.is_disabled(button) and reason(first) == revised
   first.type("Note", "Loud.")
   expect reason(first) == revised
@@ -154,17 +148,15 @@ test "nothing is taken back once another tab has replaced the revision" {
 }
 
 test "taking back keeps the name and note that another tab has saved" {
-  (first, second) = (open_tab("/"), open_tab("/"))
-  first.click("Revise Dual blowers")
-  second.click("Revise Dual blowers")
+  (first, second) = revise_in_two_tabs("Dual blowers")
   name = each("Dual blowers", "Blowers")
   second.type("Name", name)
   second.type("Note", "Loud.")
   second.click("Save")
   first.click(button)
   expect first.is_visible("Took back the last revision of {name}. Undo brings the revision back.")
-  expect second.texts(css("#concept-7 :is(h3 .name, .note, .figure)"))[..3]
-    == [name, "Loud.", "75–81 °C"]
+  expect names_in(second, "concept-7") == [name] and note_of(second, 7) == "Loud."
+  expect figures_of(second, 7)[0] == "75–81 °C"
 }
 
 type Meanwhile = revision | revision_and_back | taken_back | deletion | another_board
@@ -188,11 +180,11 @@ test "a click takes nothing back after a change that this tab hasn't yet heard o
 
   tab = open_tab("/")
   tab.click("Revise Twin heat pipes")
-  tab.store(:unsent, storage_key, json.encode(board), is_heard: false)
+  save_elsewhere(tab, board, is_heard: false)
   tab.click(button)
   expect tab.is_disabled(button)
   expect reason(tab) == if meanwhile is :deletion | :another_board { removed } else { revised }
-  expect tab.stored(:unsent, storage_key) == json.encode(board) and tab.count(css(".toast")) == 0
+  expect has_stored(tab, board) and tab.count(css(".toast")) == 0
 }
 
 test "taking back a rival's revision reopens what was dropped for it, and the notice says so" {
