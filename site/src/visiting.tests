@@ -93,6 +93,13 @@ pub fn asks_on_reload(tab: BrowserTab) -> Bool {
 
 // Reading it
 
+pub fn says_it_is_overtaken(tab: BrowserTab) -> Bool {
+  tab.is_visible(
+    "Another tab has changed the board, so this tab's changes can't be saved. "
+      + "Download this tab's board to keep them, and then reload."
+  )
+}
+
 pub fn names_in(tab: BrowserTab, section: Str) -> List<Text> { tab.texts(css("#{section} .name")) }
 
 // A card's temperature, noise, weight and cost.

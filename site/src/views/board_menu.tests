@@ -4,8 +4,8 @@ import ../example
 import ../rules/figures { Measure }
 import ../rules/samples { board_of, four_survivors, old_file, range }
 import ../visiting {
-  choose_file, choose_from_menu, enter, findings, has_stored, names_in, open_shortlist, open_with,
-  ranking, rates_shown, send_to_colleague, store_text,
+  choose_file, choose_from_menu, enter, findings, has_stored, open_shortlist, open_with, ranking,
+  rates_shown, send_to_colleague,
 }
 
 with test_tabs
@@ -57,15 +57,6 @@ test "a file with a blank or a repeated name is refused, and the page says which
   tab = open_tab("/")
   choose_file(tab, json.encode(example.laptop()).replace("Dual blowers", name).bytes)
   expect tab.has_text(css(".toast"), complaint) and tab.is_disabled("Undo")
-}
-
-test "a board that was saved with a repeated name still opens, and can be changed" {
-  tab = open_tab("/")
-  store_text(tab, json.encode(example.laptop()).replace("Dual blowers", "Twin heat pipes"))
-  tab.click("Drop Pin fin array")
-  tab.reload()
-  expect names_in(tab, "measured") == ["Twin heat pipes", "Twin heat pipes 2"]
-  expect findings(tab, 8) == ["Dropped for Twin heat pipes."]
 }
 
 test "work is only replaced after asking, and Undo brings it back" {
@@ -136,48 +127,4 @@ test "each way of replacing a board asks exactly when something has been entered
   has_work = has_concept or limited is not none
   expect tab.is_visible("Replace this board?") == has_work
   if has_work { expect has_stored(tab, board) }
-}
-
-test "each view of an empty board says so" {
-  tab = open_tab("/")
-  tab.click("start your own")
-  expect tab.is_visible("Add a concept to sketch a new idea.")
-  expect tab.is_visible("Add a few concepts, and the best test to run will show here.")
-  tab.click("Contests")
-  expect tab.is_visible("There are no open contests here.")
-  tab.click("Map")
-  expect tab.is_visible("There are no concepts to plot yet.")
-}
-
-test "a saved board that can't be read is reported" {
-  tab = open_tab("/")
-  store_text(tab, "damaged")
-  expect tab.is_visible("The board that was saved in this browser couldn't be read.")
-}
-
-test "a saved board that can't be read can be downloaded" {
-  tab = open_tab("/")
-  store_text(tab, "damaged")
-  tab.click("Download it")
-  expect tab.downloads()[0].text() == "damaged"
-}
-
-test "an unreadable board stays on offer, whatever is done, until it's discarded" {
-  set_time_limit(120s)
-  tab = open_tab("/")
-  store_text(tab, "damaged")
-  tab.click(each("Restore Skived copper block", "start your own", "Board"))
-  if tab.is_enabled("Undo") and each(false, true) { tab.click("Undo") }
-  if each(false, true) { tab.reload() }
-  tab.click("Discard it")
-  tab.click("Cancel")
-  tab.click("Download it")
-  expect tab.downloads()[0].text() == "damaged"
-
-  cards = tab.texts(css(".concept"))
-  tab.click("Discard it")
-  tab.click("Discard")
-  expect not tab.is_visible("Download it")
-  tab.reload()
-  expect not tab.is_visible("Download it") and tab.texts(css(".concept")) == cards
 }

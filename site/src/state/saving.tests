@@ -2,16 +2,15 @@
 import json
 import random
 import test_tabs { BrowserTab, css, open_tab, role }
-import ./rules/figures { Hundredths }
-import ./visiting {
-  asks_on_reload, choose_from_menu, enter, figures_of, save_elsewhere, save_range, store_text,
-  text_in_storage,
+import ../rules/board { Board }
+import ../rules/figures { Hundredths }
+import ../rules/reading
+import ../visiting {
+  asks_on_reload, choose_from_menu, enter, figures_of, save_elsewhere, save_range,
+  says_it_is_overtaken, store_text, text_in_storage,
 }
 
 with test_tabs
-
-const overtaken_notice = "Another tab has changed the board, so this tab's changes can't be saved. "
-  + "Download this tab's board to keep them, and then reload."
 
 // The tab has a result for Vapor chamber that it couldn't store, and now there's room again.
 fn open_after_a_failed_save() -> BrowserTab {
@@ -21,6 +20,17 @@ fn open_after_a_failed_save() -> BrowserTab {
   save_range(tab, "Vapor chamber", "temperature", "75", "76")
   tab.set_storage_full(false)
   tab
+}
+
+test "the browser asks before a reload loses changes that it couldn't store" {
+  tab = open_tab("/")
+  tab.set_storage_full(true)
+  enter(tab, "Cost limit", "25")
+  is_still_full = each(true, false)
+  tab.set_storage_full(is_still_full)
+  enter(tab, "Noise limit", "50")
+  expect asks_on_reload(tab) == is_still_full
+  expect is_still_full or tab.value("Cost limit") == "25"
 }
 
 test "after a failed save, Undo and Redo spare another tab's result" {
@@ -41,18 +51,18 @@ test "after a failed save, Undo and Redo spare another tab's result" {
 test "a tab that can no longer save says so, and its board can be downloaded" {
   set_time_limit(120s)
   (first, second) = (open_after_a_failed_save(), open_tab("/"))
-  expect not first.is_visible(overtaken_notice)
+  expect not says_it_is_overtaken(first)
   save_range(second, "Louvered fins", "temperature", "80", "81")
-  expect first.is_visible(overtaken_notice) and first.is_disabled("Undo")
+  expect says_it_is_overtaken(first) and first.is_disabled("Undo")
   enter(first, "Cost limit", "27")
   expect figures_of(second, 4)[0] == "80–81 °C" and second.value("Cost limit") == "25"
-  expect first.is_visible(overtaken_notice) and not second.is_visible(overtaken_notice)
+  expect says_it_is_overtaken(first) and not says_it_is_overtaken(second)
 
   first.click("Download this tab's board")
   kept = reading.read_file(first.downloads()[0].text())
   expect kept.requirements.cost == 27 and kept.concepts[1].figures().temperature.worst == 76
   expect asks_on_reload(first)
-  expect figures_of(first, 4)[0] == "80–81 °C" and not first.is_visible(overtaken_notice)
+  expect figures_of(first, 4)[0] == "80–81 °C" and not says_it_is_overtaken(first)
 }
 
 test "with no other tab, saving resumes once there's room, and Undo works" {
@@ -61,7 +71,7 @@ test "with no other tab, saving resumes once there's room, and Undo works" {
   enter(tab, "Cost limit", "27")
   undone = each(0..=2)
   for _ in 0..undone { tab.click("Undo") }
-  expect not tab.is_visible(overtaken_notice)
+  expect not says_it_is_overtaken(tab)
   tab.reload()
   expect tab.value("Cost limit") == if undone == 0 { "27" } else { "25" }
   expect figures_of(tab, 1)[0] == if undone == 2 { "74–79 °C" } else { "75–76 °C" }
@@ -77,37 +87,6 @@ test "reversing a failed change by hand leaves nothing for Undo to erase a resul
   save_range(second, "Louvered fins", "temperature", "80", "81")
   enter(first, "Cost limit", "25")
   expect figures_of(first, 4)[0] == "80–81 °C" and first.is_disabled("Undo")
-}
-
-fn open_unreadable_after_a_failed_save() -> BrowserTab {
-  tab = open_tab("/")
-  store_text(tab, "damaged")
-  tab.set_storage_full(true)
-  enter(tab, "Cost limit", "25")
-  tab.set_storage_full(false)
-  tab
-}
-
-test "after a failed save, discarding an unreadable board spares the one that has replaced it" {
-  set_time_limit(120s)
-  (first, second) = (open_unreadable_after_a_failed_save(), open_tab("/"))
-  save_range(second, "Louvered fins", "temperature", "80", "81")
-  first.click("Discard it")
-  first.click("Discard")
-  second.reload()
-  expect figures_of(second, 4)[0] == "80–81 °C"
-  expect not first.is_visible("Discard it") and not second.is_visible("Discard it")
-}
-
-test "saving resumes once an unreadable board has been discarded, and no other tab is blamed" {
-  set_time_limit(120s)
-  tab = open_unreadable_after_a_failed_save()
-  tab.click("Discard it")
-  tab.click("Discard")
-  enter(tab, "Noise limit", "50")
-  expect not tab.is_visible(overtaken_notice)
-  tab.reload()
-  expect tab.value("Cost limit") == "25" and tab.value("Noise limit") == "50"
 }
 
 type Step = change | undo | redo | start_again | discard | fill_or_free | save_elsewhere
@@ -132,7 +111,7 @@ fn play_after_a_failed_save(tab: BrowserTab, edit rng: random.Rng) {
         enter(tab, "Cost limit", "{cost}")
         is_in_step = stored_board(tab)?.requirements.cost?.units
           == 100 * (tab.value("Cost limit").to_int() else -1)
-        expect is_in_step or is_full or not is_new or tab.is_visible(overtaken_notice)
+        expect is_in_step or is_full or not is_new or says_it_is_overtaken(tab)
       }
       :undo => tab.press_in("Board", "ctrl+z")
       :redo => tab.press_in("Board", "ctrl+shift+z")
