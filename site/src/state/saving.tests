@@ -5,10 +5,7 @@ import test_tabs { BrowserTab, css, open_tab, role }
 import ../rules/board { Board }
 import ../rules/figures { Hundredths }
 import ../rules/reading
-import ../visiting {
-  asks_on_reload, choose_from_menu, enter, figures_of, save_elsewhere, save_range,
-  says_it_is_overtaken, store_text, text_in_storage,
-}
+import ../visiting { asks_on_reload, choose_from_menu, enter, figures_of, save_elsewhere, save_range, says_it_is_overtaken, store_text, text_in_storage }
 
 with test_tabs
 

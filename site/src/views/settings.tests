@@ -1,9 +1,6 @@
 import test_tabs { BrowserTab, css, open_tab }
 import ../rules/samples { board_of, four_survivors, range }
-import ../visiting {
-  asks_on_reload, enter, enter_rate, has_stored, open_shortlist, ranking, rates_shown,
-  save_elsewhere,
-}
+import ../visiting { asks_on_reload, enter, enter_rate, has_stored, open_shortlist, ranking, rates_shown, save_elsewhere }
 
 with test_tabs
 

@@ -2,9 +2,7 @@ import test_tabs { BrowserTab, css, open_tab }
 import ../rules/board { Board }
 import ../rules/concept { Estimate }
 import ../rules/samples { board_of, four_survivors, ranges, set_rates }
-import ../visiting {
-  badges_of, enter, enter_rate, open_shortlist, ranking, save_elsewhere, type_range,
-}
+import ../visiting { badges_of, enter, enter_rate, open_shortlist, ranking, save_elsewhere, type_range }
 
 with test_tabs
 
