@@ -2,7 +2,9 @@
 import json
 import test_tabs { BrowserTab, open_tab, css }
 import ../example
-import ../visiting { enter, figures_of, findings, names_in, save_range, says_it_is_overtaken, store_text }
+import ../visiting {
+  enter, figures_of, findings, names_in, save_range, says_it_is_overtaken, store_text,
+}
 
 with test_tabs
 
@@ -15,19 +17,6 @@ test "a board that was saved with a repeated name still opens, and can be change
   expect findings(tab, 8) == ["Dropped for Twin heat pipes."]
 }
 
-test "a saved board that can't be read is reported" {
-  tab = open_tab("/")
-  store_text(tab, "damaged")
-  expect tab.is_visible("The board that was saved in this browser couldn't be read.")
-}
-
-test "a saved board that can't be read can be downloaded" {
-  tab = open_tab("/")
-  store_text(tab, "damaged")
-  tab.click("Download it")
-  expect tab.downloads()[0].text() == "damaged"
-}
-
 test "an unreadable board stays on offer, whatever is done, until it's discarded" {
   set_time_limit(120s)
   tab = open_tab("/")
@@ -35,10 +24,9 @@ test "an unreadable board stays on offer, whatever is done, until it's discarded
   tab.click(each("Restore Skived copper block", "start your own", "Board"))
   if tab.is_enabled("Undo") and each(false, true) { tab.click("Undo") }
   if each(false, true) { tab.reload() }
-  tab.click("Discard it")
-  tab.click("Cancel")
-  tab.click("Download it")
-  expect tab.downloads()[0].text() == "damaged"
+  expect tab.is_visible("The board that was saved in this browser couldn't be read.")
+  for button in ["Download it", "Discard it", "Cancel", "Download it"] { tab.click(button) }
+  expect tab.downloads().map(it => it.text()) == ["damaged", "damaged"]
 
   cards = tab.texts(css(".concept"))
   tab.click("Discard it")

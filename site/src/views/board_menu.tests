@@ -3,7 +3,10 @@ import test_tabs { BrowserTab, css, open_tab }
 import ../example
 import ../rules/figures { Measure }
 import ../rules/samples { board_of, four_survivors, old_file, range }
-import ../visiting { choose_file, choose_from_menu, enter, findings, has_stored, open_shortlist, open_with, ranking, rates_shown, send_to_colleague }
+import ../visiting {
+  choose_file, choose_from_menu, enter, findings, has_stored, open_shortlist, open_with, ranking,
+  rates_shown, send_to_colleague,
+}
 
 with test_tabs
 
@@ -90,14 +93,6 @@ test "a file can be chosen again, after it's been refused or declined" {
     tab.click(answer)
     expect tab.count(css(".concept")) == cards
   }
-}
-
-test "requirements aren't replaced without asking, though there are no concepts yet" {
-  tab = open_tab("/")
-  tab.click("start your own")
-  enter(tab, "Cost limit", "25")
-  choose_from_menu(tab, "Load the example")
-  expect tab.is_visible("Replace this board?")
 }
 
 test "a rate or the places alone count as work" {

@@ -4,10 +4,7 @@ import test_tabs { BrowserTab, css, open_tab, role }
 import ../example
 import ../rules/concept { Estimate, Stage }
 import ../rules/samples { board_of }
-import ../visiting {
-  badges_of, figures_of, findings, has_stored, names_in, note_of, ranking, revise_in_two_tabs,
-  save_elsewhere, save_range, send_to_colleague, type_range,
-}
+import ../visiting { badges_of, figures_of, findings, has_stored, names_in, note_of, ranking, revise_in_two_tabs, save_elsewhere, save_range, send_to_colleague, type_range }
 
 with test_tabs
 

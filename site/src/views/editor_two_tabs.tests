@@ -2,10 +2,7 @@
 import test_tabs { BrowserTab, css, open_tab, role }
 import ../rules/concept { Estimate }
 import ../rules/samples { board_of }
-import ../visiting {
-  figures_of, findings, names_in, note_of, open_with, revise_in_two_tabs, save_elsewhere,
-  save_range, type_range,
-}
+import ../visiting { figures_of, findings, names_in, note_of, open_with, revise_in_two_tabs, save_elsewhere, save_range, type_range }
 
 with test_tabs
 
