@@ -5,7 +5,10 @@ import test_tabs { BrowserTab, css, open_tab, role }
 import ../rules/board { Board }
 import ../rules/figures { Hundredths }
 import ../rules/reading
-import ../visiting { asks_on_reload, choose_from_menu, enter, figures_of, save_elsewhere, save_range, says_it_is_overtaken, store_text, text_in_storage }
+import ../visiting {
+  asks_on_reload, choose_from_menu, enter, figures_of, names_in, save_elsewhere, save_range,
+  says_it_is_overtaken, store_text, text_in_storage,
+}
 
 with test_tabs
 
@@ -60,6 +63,25 @@ test "a tab that can no longer save says so, and its board can be downloaded" {
   expect kept.requirements.cost == 27 and kept.concepts[1].figures().temperature.worst == 76
   expect asks_on_reload(first)
   expect figures_of(first, 4)[0] == "80–81 °C" and not says_it_is_overtaken(first)
+}
+
+test "a tab that can no longer save keeps its changes, and its Undo, to itself" {
+  set_time_limit(120s)
+  (first, second) = (open_after_a_failed_save(), open_tab("/"))
+  save_range(second, "Louvered fins", "temperature", "80", "81")
+  first.click("Drop Pin fin array")
+  expect names_in(first, "dropped") == ["Skived copper block", "Pin fin array"]
+  expect names_in(second, "dropped") == ["Skived copper block"]
+  first.click("Undo")
+  expect names_in(first, "dropped") == ["Skived copper block"] and first.is_disabled("Undo")
+  expect figures_of(first, 1)[0] == "75–76 °C"
+
+  choose_from_menu(first, "Start an empty board")
+  first.click("Replace")
+  expect first.count(css(".concept")) == 0 and second.count(css(".concept")) == 9
+  expect figures_of(second, 4)[0] == "80–81 °C"
+  first.click("Map")
+  expect says_it_is_overtaken(first)
 }
 
 test "with no other tab, saving resumes once there's room, and Undo works" {

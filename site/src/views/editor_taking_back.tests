@@ -4,7 +4,10 @@ import test_tabs { BrowserTab, css, open_tab, role }
 import ../example
 import ../rules/concept { Estimate, Stage }
 import ../rules/samples { board_of }
-import ../visiting { badges_of, figures_of, findings, has_stored, names_in, note_of, ranking, revise_in_two_tabs, save_elsewhere, save_range, send_to_colleague, type_range }
+import ../visiting {
+  badges_of, figures_of, findings, has_stored, names_in, note_of, ranking, revise_in_two_tabs,
+  save_elsewhere, save_range, send_to_colleague, type_range,
+}
 
 with test_tabs
 
@@ -195,6 +198,27 @@ test "taking back a rival's revision reopens what was dropped for it, and the no
   expect findings(tab, 3)[0] == "Reopened by a change to Twin heat pipes."
   tab.click("Undo")
   expect findings(tab, 3) == ["Dropped for Twin heat pipes."]
+}
+
+test "taking back a result reopens both of the concepts that it had beaten" {
+  set_time_limit(120s)
+  tab = open_tab("/")
+  tab.click("Enter the result")
+  type_range(tab, "temperature", "75", "75")
+  tab.click("Save")
+  expect tab.is_visible("4 of 9 still in the running")
+  for (id, name) in [(7, "Dual blowers"), (5, "Loop heat pipe")] {
+    expect findings(tab, id) == ["Beaten by Vapor chamber."]
+    tab.click("Drop {name}")
+  }
+
+  take_back(tab, "Vapor chamber")
+  expect tab.is_visible(
+    "Took back the last revision of Vapor chamber, which reopens 2 dropped concepts. "
+      + "Undo brings the revision back."
+  )
+  expect tab.is_visible("6 of 9 still in the running")
+  expect names_in(tab, "dropped") == ["Skived copper block"]
 }
 
 test "a dropped concept goes to its previous stage's column" {

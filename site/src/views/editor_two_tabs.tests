@@ -2,7 +2,10 @@
 import test_tabs { BrowserTab, css, open_tab, role }
 import ../rules/concept { Estimate }
 import ../rules/samples { board_of }
-import ../visiting { figures_of, findings, names_in, note_of, open_with, revise_in_two_tabs, save_elsewhere, save_range, type_range }
+import ../visiting {
+  figures_of, findings, names_in, note_of, open_with, revise_in_two_tabs, save_elsewhere,
+  save_range, type_range,
+}
 
 with test_tabs
 
@@ -109,6 +112,21 @@ test "agreeing to replace one change doesn't cover the next, even if that hasn't
   expect tab.is_focused("Replace that with mine") and not tab.is_checked("Replace that with mine")
 }
 
+test "unticking the box withdraws an agreement" {
+  set_time_limit(120s)
+  (first, second) = revise_in_two_tabs("Vapor chamber")
+  second.type("Note", "")
+  second.click("Save")
+  first.type("Note", "Ask the supplier.")
+  expect first.texts(css(".clashes li")) == ["No note"]
+  for _ in 0..2 { first.click("Replace that with mine") }
+  first.click("Save")
+  expect note_of(second, 1) == "" and first.is_focused("Replace that with mine")
+  first.click("Replace that with mine")
+  first.click("Save")
+  for tab in [first, second] { expect note_of(tab, 1) == "Ask the supplier." }
+}
+
 fn save_as_measured(tab: BrowserTab) {
   tab.type("Stage", "Measured")
   type_range(tab, "noise", "37", "37")
@@ -189,6 +207,25 @@ test "agreeing to replace a note doesn't cover a stage that's chosen afterwards"
   expect names_in(second, "simulated").has("Vapor chamber")
   expect figures_of(second, 1)[..2] == ["75–76 °C", "36–38 dBA"]
   expect not first.is_checked("Replace that with mine")
+}
+
+test "an agreement is for one stage, and holds again when that stage is chosen again" {
+  set_time_limit(120s)
+  (first, second) = revise_in_two_tabs("Vapor chamber")
+  save_as_measured(second)
+  type_range(first, "temperature", "75", "76")
+  first.click("Replace that with mine")
+  first.type("Stage", "Sketched")
+  expect not first.is_checked("Replace that with mine")
+  expect first.has_text(css(".clashes"), "Saving makes it Sketched.")
+  first.click("Save")
+  expect names_in(second, "measured").has("Vapor chamber")
+  expect figures_of(second, 1)[..2] == ["74–79 °C", "37 dBA"]
+  first.type("Stage", "Simulated")
+  expect first.is_checked("Replace that with mine")
+  first.click("Save")
+  expect names_in(second, "simulated").has("Vapor chamber")
+  expect figures_of(second, 1)[..2] == ["75–76 °C", "37 dBA"]
 }
 
 test "Save and Delete spare another board's concept that has the same id and name" {

@@ -1,6 +1,9 @@
 import test_tabs { BrowserTab, css, open_tab }
 import ../rules/samples { board_of, four_survivors, range }
-import ../visiting { asks_on_reload, enter, enter_rate, has_stored, open_shortlist, ranking, rates_shown, save_elsewhere }
+import ../visiting {
+  asks_on_reload, enter, enter_rate, has_stored, open_shortlist, ranking, rates_shown,
+  save_elsewhere,
+}
 
 with test_tabs
 
@@ -50,6 +53,41 @@ test "a bad rate is refused with a reason, and changes nothing" {
   }
 
   expect tab.count(css("#settings [role=alert]")) == 0
+}
+
+test "two refused rates each have their own reason, and are dealt with one at a time" {
+  set_time_limit(120s)
+  tab = open_tab("/")
+  tab.click("Shortlist")
+  enter(tab, "Low noise rate", "2")
+  enter(tab, "High weight rate", "x")
+  not_a_number =
+    "Not saved. Each must be a number from 0 to 99999 with up to two decimals, such as 12.75."
+  expect reasons(tab) == ["Not saved. The low end can't be above the high end.", not_a_number]
+  tab.press_in("Low noise rate", "escape")
+  expect rates_shown(tab)[1..] == ["0.80 to 1.20", "0.08 to x"] and reasons(tab) == [not_a_number]
+  enter(tab, "High weight rate", ".5")
+  expect rates_shown(tab)[2] == "0.08 to 0.50" and reasons(tab).is_empty()
+  tab.click("Undo")
+  expect rates_shown(tab)[2] == "0.08 to 0.12" and tab.is_disabled("Undo")
+}
+
+test "a limit, a rate or the places is shown as it was saved, and only the places can't be emptied" {
+  set_time_limit(120s)
+  tab = open_tab("/")
+  tab.click("Shortlist")
+  enter(tab, "Temperature limit", "85.50")
+  enter(tab, "Cost limit", "17.5")
+  enter_rate(tab, "temperature", "0.5", "2.00")
+  enter(tab, "Places", " 02 ")
+  expect tab.value("Temperature limit") == "85.5" and tab.value("Cost limit") == "17.50"
+  expect rates_shown(tab)[0] == "0.50 to 2" and tab.value("Places") == "2"
+  expect reasons(tab).is_empty() and tab.count(css(".toast")) == 0
+
+  enter(tab, "Places", "")
+  expect tab.has_text(css(".toast"), "must be a whole number") and tab.value("Places") == "2"
+  enter(tab, "Cost limit", "")
+  expect tab.value("Cost limit") == "" and tab.count(css(".toast")) == 1
 }
 
 test "bad places are refused with a reason, and change nothing" {

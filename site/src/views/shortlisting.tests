@@ -2,7 +2,9 @@ import test_tabs { BrowserTab, css, open_tab }
 import ../rules/board { Board }
 import ../rules/concept { Estimate }
 import ../rules/samples { board_of, four_survivors, ranges, set_rates }
-import ../visiting { badges_of, enter, enter_rate, open_shortlist, ranking, save_elsewhere, type_range }
+import ../visiting {
+  badges_of, enter, enter_rate, open_shortlist, ranking, save_elsewhere, type_range,
+}
 
 with test_tabs
 
@@ -192,6 +194,19 @@ test "the shortlist isn't settled while a result could have a shortlisted concep
   enter(tab, "Places", "1")
   expect ranking(tab) == ["Chamber: Shortlisted", "Pipes: In reserve", "Graphite: In reserve"]
   expect advice(tab) == "The shortlist is settled"
+}
+
+test "of two rivals that could beat a concept, the first in the list is named" {
+  var board = board_of(["80 40 100 12", "76-82 36 90 9", "77-83 37 70 8"])
+  set_rates(edit board, "0.40-0.60", "0.80-1.20", "0.08-0.12")
+  board.set_places(3)
+  tab = open_shortlist(board)
+  expect ranking(tab) == ["C: Shortlisted", "B: Shortlisted", "A: Shortlisted"]
+  expect tab.texts(css("#what-to-test p"))
+    == ["C could beat A, which would then be out of the running."]
+  expect tab.count(css("#what-to-test button")) == 0
+  tab.click("Contests")
+  expect tab.texts(css(".matchup h3 .name")) == ["B", "A", "C", "A"]
 }
 
 test "a shortlisted rival's figure can be the test, and one in reserve's can't" {
