@@ -1,6 +1,7 @@
 import ./example
-import ./rules/figures { Amount, Hundredths }
+import ./rules/figures { Amount, Hundredths, read_amount }
 import ./rules/samples { Small, board_of }
+import ./words
 
 test "a draft isn't saved over a different concept that has taken its id" {
   var typed = Draft.for_concept(example.laptop().in_order()[0])

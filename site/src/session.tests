@@ -1,11 +1,12 @@
 // Generated sessions, in which two editors are open at once while the board changes under them.
 import json
-import ./draft { Draft, TypedRange }
+import ./draft { Draft }
 import ./rules/board { Board }
 import ./rules/concept { Estimate, Stage }
 import ./rules/reading { read_file, read_saved }
 import ./rules/samples { Small, board_of }
 import ./rules/standing { standings }
+import ./typed_range { TypedRange }
 
 type Tab = Int where 0 <= it <= 1
 

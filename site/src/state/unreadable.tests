@@ -2,7 +2,9 @@
 import json
 import test_tabs { BrowserTab, open_tab, css }
 import ../example
-import ../visiting { enter, figures_of, findings, names_in, save_range, says_it_is_overtaken, store_text }
+import ../visiting {
+  enter, figures_of, findings, names_in, save_range, says_it_is_overtaken, store_text,
+}
 
 with test_tabs
 

@@ -3,7 +3,10 @@ import test_tabs { BrowserTab, css, open_tab }
 import ../example
 import ../rules/figures { Measure }
 import ../rules/samples { board_of, four_survivors, old_file, range }
-import ../visiting { choose_file, choose_from_menu, enter, findings, has_stored, open_shortlist, open_with, ranking, rates_shown, send_to_colleague }
+import ../visiting {
+  choose_file, choose_from_menu, enter, findings, has_stored, open_shortlist, open_with, ranking,
+  rates_shown, send_to_colleague,
+}
 
 with test_tabs
 

@@ -1,11 +1,12 @@
 // The dialog in which a concept is added or revised.
 import widgets/dialog
 import widgets/toasts
-import ../draft { Clash, Draft, Obstacle, TypedRange }
+import ../draft { Clash, Draft, Obstacle }
 import ../rules/concept { Concept, Stage }
 import ../rules/figures { Measure }
 import ../scale { Scale }
 import ../state
+import ../typed_range { TypedRange }
 import ../words
 import ./parts { AskBeforeLeaving, MarkBadge, MeasureIcon, Named, RangeBar, VerdictBadge }
 

@@ -1,9 +1,9 @@
 // The fields for the shortlist's rates and places.
 import browser
 import widgets/toasts
-import ../draft { TypedRange }
 import ../rules/rates { Rate, Rates, read_places }
 import ../state
+import ../typed_range { TypedRange }
 import ./parts { AskBeforeLeaving, MeasureIcon }
 
 // What has been typed for a rate, and not saved. An end that's none follows the board.
