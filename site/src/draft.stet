@@ -10,56 +10,22 @@ import ./rules/shortlist { Mark, Shortlist }
 import ./rules/standing { Standing, Verdict, standing_of, standings }
 import ./typed_range { TypedRange }
 
-part draft/clashes, draft/saving, draft/taking_back, draft/preview
+part draft/clashes, draft/agreeing, draft/saving, draft/taking_back, draft/preview
 
-// `original` is the concept as it was when the editor opened. There's a range for each measure.
-// `may_replace` is another tab's version of it, which the person has seen and agreed to save over.
-// If the stages clashed when they agreed, `agreed_stage` is the one that the editor showed.
-pub data Draft {
-  original: Concept? = none,
-  may_replace: Concept? = none,
-  agreed_stage: Stage? = none,
+// What's in the editor's fields. There's a range for each measure.
+pub data Fields {
   name: Text = "",
   note: Text = "",
   stage: Stage = :sketched,
   ranges: List<TypedRange> = Measure.all.map(_ => TypedRange {}),
 }
 
-pub fn Draft.for_concept(concept: Concept) -> Draft {
+fn Fields.of(concept: Concept) -> Fields {
   ranges = Measure.all.map(measure => TypedRange.of(measure, concept.figures().range(measure)))
-  Draft {
-    original: concept,
-    name: concept.name,
-    note: concept.note,
-    stage: concept.estimate.stage,
-    ranges,
-  }
+  Fields { name: concept.name, note: concept.note, stage: concept.estimate.stage, ranges }
 }
 
-pub fn Draft.has_edits(self) -> Bool {
-  // The harm would be to close the editor without asking, when any field isn't as it opened.
-  claim result == not if @original is some(was) { @shows(was) } else { @is_blank() }
-
-  untouched = @original.map(Draft.for_concept) else Draft {}
-  self != Draft { ..untouched, may_replace: @may_replace, agreed_stage: @agreed_stage }
-}
-
-// Each field is just as the editor writes it for this concept.
-spec fn Draft.shows(self, concept: Concept) -> Bool {
-  @name == concept.name
-    and @note == concept.note
-    and @stage == concept.estimate.stage
-    and @ranges == Measure.all.map(m => TypedRange.of(m, concept.figures().range(m)))
-}
-
-spec fn Draft.is_blank(self) -> Bool {
-  @name == ""
-    and @note == ""
-    and @stage == :sketched
-    and @ranges == Measure.all.map(_ => TypedRange {})
-}
-
-pub fn Draft.estimate(self) -> Estimate? {
+pub fn Fields.estimate(self) -> Estimate? {
   claim (result is not none)
     == (@ranges.size == 4 and @ranges.all(typed => typed.range() is not none))
   claim if result is some(estimate) {
@@ -76,6 +42,37 @@ pub fn Draft.estimate(self) -> Estimate? {
   }
 
   Estimate { stage: @stage, figures }
+}
+
+// `original` is the concept as it was when the editor opened, and is none for a new one.
+pub type Draft { pub readonly original: Concept?, pub fields: Fields, agreement: Agreement? = none }
+
+pub fn Draft.blank() -> Draft { Draft { original: none, fields: Fields {} } }
+
+pub fn Draft.for_concept(concept: Concept) -> Draft {
+  Draft { original: concept, fields: Fields.of(concept) }
+}
+
+pub fn Draft.has_edits(self) -> Bool {
+  // The harm would be to close the editor without asking, when any field isn't as it opened.
+  claim result == not if @original is some(was) { @fields.show(was) } else { @fields.are_blank() }
+
+  @fields != (@original.map(Fields.of) else Fields {})
+}
+
+// Each field is just as the editor writes it for this concept.
+spec fn Fields.show(self, concept: Concept) -> Bool {
+  @name == concept.name
+    and @note == concept.note
+    and @stage == concept.estimate.stage
+    and @ranges == Measure.all.map(m => TypedRange.of(m, concept.figures().range(m)))
+}
+
+spec fn Fields.are_blank(self) -> Bool {
+  @name == ""
+    and @note == ""
+    and @stage == :sketched
+    and @ranges == Measure.all.map(_ => TypedRange {})
 }
 
 // The concept that's being edited, as it is now. If the whole board has been replaced, its id may
@@ -103,13 +100,13 @@ pub fn Draft.name_problem(self, board: Board) -> Text? {
 }
 
 fn Draft.name_on(self, board: Board) -> Text {
-  claim if @original?.name == unicode.trim(@name) and @concept_on(board) is some(latest) {
+  claim if @original?.name == unicode.trim(@fields.name) and @concept_on(board) is some(latest) {
     result == latest.name
   } else {
-    result == unicode.trim(@name)
+    result == unicode.trim(@fields.name)
   }
 
-  typed: Text = unicode.trim(@name)
+  typed: Text = unicode.trim(@fields.name)
   if @original is some(was) and @concept_on(board) is some(now) {
     merge(was.name, typed, now.name)
   } else {

@@ -4,17 +4,18 @@ import ./rules/samples { Small, board_of }
 import ./words
 
 test "a draft isn't saved over a different concept that has taken its id" {
-  var typed = Draft.for_concept(example.laptop().in_order()[0])
-  typed.stage = :simulated
+  var draft = Draft.for_concept(example.laptop().in_order()[0])
+  draft.fields.stage = :simulated
   var replaced = board_of(["1 1 1 1"])
-  typed.save_to(edit replaced)
+  draft.save_to(edit replaced)
   expect replaced.in_order().map(it => "{it.name} {it.estimate.stage.name}")
     == ["A sketched", "Twin heat pipes simulated"]
 }
 
 // If a figure didn't read back as it's shown, saving a new note would count as a revision.
 test "the editor reads each figure back as it showed it" (estimate: Estimate) {
-  expect Draft.for_concept(Concept { id: 0, name: "A", note: "", estimate }).estimate() == estimate
+  expect Draft.for_concept(Concept { id: 0, name: "A", note: "", estimate }).fields.estimate()
+    == estimate
 }
 
 test "amounts read back whatever zeros they end in" {
@@ -35,17 +36,20 @@ test "opening a concept and saving it untouched changes nothing" {
 }
 
 test "the preview doesn't wait for a name" {
-  typed = Draft { ranges: Measure.all.map(_ => TypedRange { best: "1", worst: "1" }) }
-  effects = typed.effects(board_of(["2 2 2 2", "0 3 3 3"]))
+  var draft = Draft.blank()
+  draft.fields.ranges = Measure.all.map(_ => TypedRange { best: "1", worst: "1" })
+  effects = draft.effects(board_of(["2 2 2 2", "0 3 3 3"]))
   expect effects.map(it => "{it.standing.concept.name} {it.standing.verdict().name}")
     == ["A beaten", "Unnamed contender"]
 }
 
 test "making the same edit in two tabs isn't a clash" {
   var board = board_of(["1 1 1 1"])
-  typed = Draft { ..Draft.for_concept(board.concepts[0]), name: " Foam", stage: :measured }
-  expect typed.save_to(edit board) == 0
-  expect typed.save_to(edit board) == 0
+  var draft = Draft.for_concept(board.concepts[0])
+  draft.fields.name = " Foam"
+  draft.fields.stage = :measured
+  expect draft.save_to(edit board) == 0
+  expect draft.save_to(edit board) == 0
 }
 
 data Edit { name: Small, estimate: Estimate? }
@@ -72,9 +76,9 @@ test "a draft finds every version of its concept, and no version of another" (
 ) {
   (ours, theirs) = (versions(first, edits), versions(other_first, edits))
   for opened_on in ours {
-    typed = Draft.for_concept(opened_on.concepts[0])
-    expect ours.all(board => typed.concept_on(board) == board.concepts[0])
-    expect first == other_first or theirs.all(board => typed.concept_on(board) is none)
+    draft = Draft.for_concept(opened_on.concepts[0])
+    expect ours.all(board => draft.concept_on(board) == board.concepts[0])
+    expect first == other_first or theirs.all(board => draft.concept_on(board) is none)
   }
 }
 

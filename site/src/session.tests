@@ -1,6 +1,6 @@
 // Generated sessions, in which two editors are open at once while the board changes under them.
 import json
-import ./draft { Draft }
+import ./draft { Draft, Fields }
 import ./rules/board { Board }
 import ./rules/concept { Estimate, Stage }
 import ./rules/reading { read_file, read_saved }
@@ -35,8 +35,14 @@ fn grounds_on(board: Board, id: Int, rival: Int) -> Grounds {
 }
 
 fn editing(board: Board, id: Int) -> Draft {
-  board.concepts.get(id).map(Draft.for_concept)
-    else Draft { name: "New", ranges: List.filled(4, TypedRange { best: "1", worst: "2" }) }
+  if board.concepts.get(id) is some(concept) { return Draft.for_concept(concept) }
+  var draft = Draft.blank()
+  draft.fields = Fields {
+    name: "New",
+    ranges: List.filled(4, TypedRange { best: "1", worst: "2" }),
+  }
+
+  draft
 }
 
 test "a rejection lasts exactly as long as its grounds, and every board can be opened again" (
@@ -55,12 +61,12 @@ test "a rejection lasts exactly as long as its grounds, and every board can be o
     match step {
       :open(tab, id) => drafts[tab] = editing(board, id)
       :open_new(tab) => drafts[tab] = editing(board, -1)
-      :type_name(tab, name) => drafts[tab].name = ["A", " b ", "", "New"][name]
-      :type_range(tab, measure, best, width) => drafts[tab].ranges[measure] = TypedRange {
+      :type_name(tab, name) => drafts[tab].fields.name = ["A", " b ", "", "New"][name]
+      :type_range(tab, measure, best, width) => drafts[tab].fields.ranges[measure] = TypedRange {
         best: "{best}",
         worst: "{best + width}",
       }
-      :choose_stage(tab, stage) => drafts[tab].stage = stage
+      :choose_stage(tab, stage) => drafts[tab].fields.stage = stage
       :agree_to_replace(tab) => drafts[tab] = drafts[tab].agreeing(board)
       :save(tab) => { drafts[tab].save_to(edit board) }
       :delete(tab) => drafts[tab].delete_from(edit board)

@@ -6,21 +6,25 @@ part of draft
 pub fn Draft.save_to(self, edit board: Board) -> ignorable Int? {
   claim no_rejection_outlives_a_revision((old board).concepts, board.concepts)
   claim if names.are_clear((old board).concepts) { names.are_clear(board.concepts) }
-  claim (result is none) == (@estimate() is none or @needs_consent(old board))
+  claim (result is none) == (@fields.estimate() is none or @needs_agreement(old board))
   claim if result is none { identical(board, old board) }
   claim if result is some(id) {
-    @estimate() is some(typed)
+    @fields.estimate() is some(typed)
       and board.concepts.get(id) is some(saved)
       and (@name_problem(old board) is not none or saved.name == @name_on(old board))
       and if @original is some(was) and @concept_on(old board) is some(now) {
         id == was.id
           and has_the_edits(saved.estimate, was.estimate, typed, now.estimate)
           and saved.note
-            == if unicode.trim(@note) == was.note { now.note[..] } else { unicode.trim(@note) }
+            == if unicode.trim(@fields.note) == was.note {
+              now.note[..]
+            } else {
+              unicode.trim(@fields.note)
+            }
           and reopens_if_revised(old board, board, now, saved)
       } else {
         saved == Concept { id, name: saved.name, note: saved.note, estimate: typed }
-          and saved.note == unicode.trim(@note)
+          and saved.note == unicode.trim(@fields.note)
           and not (old board).concepts.has(id)
           and others_are_untouched(old board, board, id)
       }
@@ -30,24 +34,24 @@ pub fn Draft.save_to(self, edit board: Board) -> ignorable Int? {
   claim if names.are_clear((old board).concepts)
       and @original is some(was)
       and @concept_on(old board) is some(now)
-      and @may_replace != now {
+      and @agreement?.to_replace != now {
     board.concepts.get(now.id) is some(saved) and keeps_changes(saved, was, now)
   }
 
   // Or to pass a figure off as something that it isn't, such as a simulated one as measured.
   claim if result is some(id)
-      and @estimate() is some(typed)
+      and @fields.estimate() is some(typed)
       and @original is some(was)
       and @concept_on(old board) is some(now)
-      and (@may_replace != now or @agreed_stage != @stage) {
+      and (@agreement?.to_replace != now or @agreement?.stage != @fields.stage) {
     board.concepts.get(id) is some(saved)
       and keeps_its_stage(saved.estimate, was.estimate, typed)
       and keeps_its_stage(saved.estimate, was.estimate, now.estimate)
   }
 
-  estimate = try @estimate()
-  if @needs_consent(board) { return none }
-  (name, note) = (@name_on(board), unicode.trim(@note))
+  estimate = try @fields.estimate()
+  if @needs_agreement(board) { return none }
+  (name, note) = (@name_on(board), unicode.trim(@fields.note))
   if @original is some(was) and @concept_on(board) is some(now) {
     board.describe(now.id, name, merge(was.note, "{note}", now.note))
     board.revise(now.id, merge_estimates(was.estimate, estimate, now.estimate))

@@ -11,7 +11,7 @@ pub fn Draft.obstacle(self, board: Board) -> Obstacle? {
   claim (result == :removed) == (@concept_on(board) is none)
   claim if @original is some(was) and @concept_on(board) is some(now) {
     (result == :revised_elsewhere) == (not have_same_estimates(now, was))
-      and (result is none) == (have_same_estimates(now, was) and @shows(was))
+      and (result is none) == (have_same_estimates(now, was) and @fields.show(was))
   }
 
   (some(was), some(now)) = (@original, @concept_on(board)) else return :removed
@@ -63,10 +63,10 @@ spec fn have_same_estimates(first: Concept, second: Concept) -> Bool {
 }
 
 // A revision is saved on `before`, and taken back from `later`, which may differ in any other way.
-pub proof fn taking_back_restores(typed: Draft, before: Board, later: Board, id: Int) {
+pub proof fn taking_back_restores(draft: Draft, before: Board, later: Board, id: Int) {
   require before.concepts.get(id) is some(was)
-    and typed.concept_on(before) == was
-    and typed.if_saved_to(before).concepts.get(id) is some(revised)
+    and draft.concept_on(before) == was
+    and draft.if_saved_to(before).concepts.get(id) is some(revised)
     and revised.estimate != was.estimate
     and later.concepts.get(id) is some(now)
     and have_same_estimates(now, revised)

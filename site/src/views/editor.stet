@@ -12,10 +12,12 @@ import ./parts { AskBeforeLeaving, MarkBadge, MeasureIcon, Named, RangeBar, Verd
 
 var open_draft: Draft? = none
 
-pub fn add() { @open_draft = Draft {} }
+pub fn add() { @open_draft = Draft.blank() }
 
 pub fn revise(concept: Concept, stage: Stage) {
-  @open_draft = Draft { ..Draft.for_concept(concept), stage }
+  var draft = Draft.for_concept(concept)
+  draft.fields.stage = stage
+  @open_draft = draft
 }
 
 pub fn enter_result(concept: Concept, measure: Measure) {
@@ -33,9 +35,9 @@ action close_with_care() {
   }
 }
 
-fn delete(typed: Draft) {
-  if typed.concept_on(state.current) is some(concept) {
-    state.change(it => typed.delete_from(edit it))
+fn delete(draft: Draft) {
+  if draft.concept_on(state.current) is some(concept) {
+    state.change(it => draft.delete_from(edit it))
     toasts.show("Deleted {concept.name}. Undo brings it back.")
   }
 
@@ -43,8 +45,8 @@ fn delete(typed: Draft) {
 }
 
 // If another tab has got there first, the editor stays open, and says so.
-fn take_back(typed: Draft) {
-  done = state.change(it => typed.take_back_from(edit it)) else return
+fn take_back(draft: Draft) {
+  done = state.change(it => draft.take_back_from(edit it)) else return
   concepts = done.reopened.with_noun("dropped concept", "dropped concepts")
   reopening = if done.reopened == 0 { "" } else { ", which reopens {concepts}" }
   toasts.show(
@@ -54,26 +56,26 @@ fn take_back(typed: Draft) {
 }
 
 pub view Editor() {
-  if @open_draft is some(typed) {
+  if @open_draft is some(draft) {
     <dialog.Dialog class="editor" aria-labelledby="editor-title" on.close={close_with_care()}>
-      <Form typed={edit typed}/>
+      <Form draft={edit draft}/>
     </dialog.Dialog>
-    <AskBeforeLeaving has_unsaved_work={typed.has_edits()}/>
+    <AskBeforeLeaving has_unsaved_work={draft.has_edits()}/>
   }
 }
 
-view Form(edit typed: Draft) {
+view Form(edit draft: Draft) {
   var shows_problems = false
-  live name_problem = @typed.name_problem(state.current)
+  live name_problem = @draft.name_problem(state.current)
 
   fn save() {
     @shows_problems = true
     if @name_problem is not none { return Window.focus("name") }
-    if @typed.ranges.find_where(it => it.range() is none) is some(at) {
+    if @draft.fields.ranges.find_where(it => it.range() is none) is some(at) {
       return Window.focus("best-{Measure.all[at].name}")
     }
 
-    finished = copy @typed
+    finished = copy @draft
     if state.change(it => finished.save_to(edit it)) is none { return Window.focus("may-replace") }
     @open_draft = none
   }
@@ -81,41 +83,49 @@ view Form(edit typed: Draft) {
   <form on.submit={save()}>
     <div class="contents">
       <h2 id="editor-title">
-        if @typed.original is some(original) { "Revise {original.name}" } else { "Add a concept" }
+        if @draft.original is some(original) { "Revise {original.name}" } else { "Add a concept" }
       </h2>
       <div class="about">
         <label>
           "Name"
-          <input id="name" aria-label="Name" autocomplete="off" autofocus value={edit @typed.name}/>
+          <input
+            id="name"
+            aria-label="Name"
+            autocomplete="off"
+            autofocus
+            value={edit @draft.fields.name}
+          />
           if @shows_problems and @name_problem is some(problem) {
             <small class="danger" role="alert">{problem}</small>
           }
         </label>
         <label>
           "Stage"
-          <select value={edit @typed.stage}>
+          <select value={edit @draft.fields.stage}>
             for stage in Stage.all { <option value={stage.name}>{stage.label}</option> }
           </select>
         </label>
-        <label class="whole-row">"Note" <input autocomplete="off" value={edit @typed.note}/></label>
+        <label class="whole-row">
+          "Note" <input autocomplete="off" value={edit @draft.fields.note}/>
+        </label>
       </div>
       for at, measure in Measure.all key measure {
         // allow(old-index): There is one range for each measure, and they never move.
         <RangeFields
           measure={measure}
-          ends={edit @typed.ranges[at]}
-          original={@typed.original}
+          ends={edit @draft.fields.ranges[at]}
+          original={@draft.original}
           shows_problem={@shows_problems}
         />
       }
-      <Clashes typed={edit @typed}/>
-      <Effects typed={@typed}/>
+      <Clashes draft={edit @draft}/>
+      <Effects draft={@draft}/>
     </div>
     <footer>
-      if @typed.original is not none {
-        <button type="button" class="ghost delete" on.click={delete(copy @typed)}>"Delete"</button>
+      if @draft.original is not none {
+        <button type="button" class="ghost delete" on.click={delete(copy @draft)}>"Delete"</button>
       }
-      if @typed.has_revision() { <TakeBack typed={@typed}/> }
+      if @draft.has_revision() { <TakeBack draft={@draft}/> }
       <div class="closing">
         <button type="button" on.click={@open_draft = none}>"Cancel"</button>
         <button class="primary">"Save"</button>
@@ -124,14 +134,14 @@ view Form(edit typed: Draft) {
   </form>
 }
 
-view TakeBack(typed: Draft) {
-  live obstacle = typed.obstacle(state.current)
+view TakeBack(draft: Draft) {
+  live obstacle = draft.obstacle(state.current)
 
   <button
     type="button"
     aria-describedby="obstacle"
     disabled={@obstacle is not none}
-    on.click={take_back(copy typed)}
+    on.click={take_back(copy draft)}
   >
     "Take back last revision"
   </button>
@@ -202,10 +212,9 @@ view Trail(concept: Concept, measure: Measure, ends: TypedRange) {
   </ol>
 }
 
-// The box is ticked for one version of the concept, so it clears if that changes again. It also
-// clears if the stages then come to clash.
-view Clashes(edit typed: Draft) {
-  live clashes = @typed.clashes(state.current)
+// The box shows whether the agreement still holds, so it can clear without being clicked.
+view Clashes(edit draft: Draft) {
+  live clashes = @draft.clashes(state.current)
 
   if not @clashes.is_empty() {
     <section class="alert warning clashes" role="alert">
@@ -213,9 +222,9 @@ view Clashes(edit typed: Draft) {
       <ul>
         for at, clash in @clashes key at { <li>{describe(clash)}</li> }
       </ul>
-      if @typed.has_stage_clash(state.current) {
+      if @clashes.any(clash => clash is :stage(_)) {
         <p>
-          "Saving makes it {@typed.stage.label}. "
+          "Saving makes it {@draft.fields.stage.label}. "
           "The ranges that you haven't edited keep their latest values."
         </p>
       }
@@ -223,12 +232,12 @@ view Clashes(edit typed: Draft) {
         <input
           type="checkbox"
           id="may-replace"
-          checked={@typed.has_agreed(state.current)}
+          checked={@draft.has_agreed(state.current)}
           on.change={
-            if checked {
-              @typed = @typed.agreeing(state.current)
+            @draft = if checked {
+              @draft.agreeing(state.current)
             } else {
-              @typed.may_replace = none
+              @draft.without_agreement()
             }
           }
         />
@@ -247,13 +256,13 @@ fn describe(clash: Clash) -> Text {
   }
 }
 
-view Effects(typed: Draft) {
-  live effects = typed.effects(state.current)
-  live new_marks = typed.new_marks(state.current)
+view Effects(draft: Draft) {
+  live effects = draft.effects(state.current)
+  live new_marks = draft.new_marks(state.current)
 
   <section class="effects" aria-live="polite">
     <h3>"If you save this"</h3>
-    if typed.estimate() is none {
+    if draft.fields.estimate() is none {
       <p class="muted">"Give four ranges, each from low to high, to see what changes."</p>
     } else if @effects.is_empty() {
       <p class="muted">"No verdict changes."</p>
