@@ -10,7 +10,7 @@ import ./rules/shortlist { Mark, Shortlist }
 import ./rules/standing { Standing, Verdict, standing_of, standings }
 import ./typed_range { TypedRange }
 
-part draft/clashes, draft/agreeing, draft/saving, draft/taking_back, draft/preview
+part draft/versions, draft/clashes, draft/agreeing, draft/saving, draft/taking_back, draft/preview
 
 // What's in the editor's fields. There's a range for each measure.
 pub data Fields {
@@ -75,22 +75,6 @@ spec fn Fields.are_blank(self) -> Bool {
     and @ranges == Measure.all.map(_ => TypedRange {})
 }
 
-// The concept that's being edited, as it is now. If the whole board has been replaced, its id may
-// belong to a different one, so it's known by its first estimate too, which nothing changes.
-pub fn Draft.concept_on(self, board: Board) -> Concept? {
-  claim if result is some(found) {
-    @original?.id == found.id and board.concepts.get(found.id) == found
-  }
-
-  claim if @original is some(opened) and board.concepts.get(opened.id) is some(there) {
-    (result is not none) == (there.first_estimate() == opened.first_estimate())
-  }
-
-  was = try @original
-  now = try board.concepts.get(was.id)
-  if now.first_estimate() == was.first_estimate() { now } else { none }
-}
-
 pub fn Draft.name_problem(self, board: Board) -> Text? {
   claim (result is none) == names.is_own(@name_on(board), board.concepts, @concept_on(board)?.id)
 
@@ -99,6 +83,7 @@ pub fn Draft.name_problem(self, board: Board) -> Text? {
   if names.is_free(name, board.concepts, own_id) { none } else { "Another concept has that name." }
 }
 
+// The name that Save would ask for.
 fn Draft.name_on(self, board: Board) -> Text {
   claim if @original?.name == unicode.trim(@fields.name) and @concept_on(board) is some(latest) {
     result == latest.name
@@ -106,10 +91,6 @@ fn Draft.name_on(self, board: Board) -> Text {
     result == unicode.trim(@fields.name)
   }
 
-  typed: Text = unicode.trim(@fields.name)
-  if @original is some(was) and @concept_on(board) is some(now) {
-    merge(was.name, typed, now.name)
-  } else {
-    typed
-  }
+  versions = @versions_on(board) else return unicode.trim(@fields.name)
+  versions.name(@fields.name).to_save()
 }

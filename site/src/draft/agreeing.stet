@@ -8,7 +8,7 @@ data Agreement { to_replace: Concept, stage: Stage? }
 pub fn Draft.agreeing(self, board: Board) -> Draft {
   claim result.has_agreed(board)
 
-  stage: Stage? = if @has_stage_clash(board) { @fields.stage } else { none }
+  stage: Stage? = if @clashes(board).any(Clash.is_stage) { @fields.stage } else { none }
   Draft { ..self, agreement: @concept_on(board).map(now => Agreement { to_replace: now, stage }) }
 }
 
@@ -18,7 +18,7 @@ pub fn Draft.without_agreement(self) -> Draft { Draft { ..self, agreement: none 
 // be for the stage that the editor shows now.
 pub fn Draft.has_agreed(self, board: Board) -> Bool {
   @agreement?.to_replace == @concept_on(board)
-    and (@agreement?.stage == @fields.stage or not @has_stage_clash(board))
+    and (@agreement?.stage == @fields.stage or not @clashes(board).any(Clash.is_stage))
 }
 
 fn Draft.needs_agreement(self, board: Board) -> Bool {

@@ -1,8 +1,8 @@
 // What Save and Delete do to the board.
 part of draft
 
-// Another tab may have changed the concept since the editor opened. So this only writes the parts
-// that were edited, and adds the concept again if it has gone. Returns none if it saves nothing.
+// Writes only the pieces that were edited, and adds the concept again if it has gone. Returns none
+// if it saves nothing.
 pub fn Draft.save_to(self, edit board: Board) -> ignorable Int? {
   claim no_rejection_outlives_a_revision((old board).concepts, board.concepts)
   claim if names.are_clear((old board).concepts) { names.are_clear(board.concepts) }
@@ -49,31 +49,25 @@ pub fn Draft.save_to(self, edit board: Board) -> ignorable Int? {
       and keeps_its_stage(saved.estimate, was.estimate, now.estimate)
   }
 
-  estimate = try @fields.estimate()
+  typed = try @fields.estimate()
   if @needs_agreement(board) { return none }
-  (name, note) = (@name_on(board), unicode.trim(@fields.note))
-  if @original is some(was) and @concept_on(board) is some(now) {
-    board.describe(now.id, name, merge(was.note, "{note}", now.note))
-    board.revise(now.id, merge_estimates(was.estimate, estimate, now.estimate))
-    now.id
-  } else {
-    board.add(name, note, estimate)
-  }
+  name = @name_on(board)
+  versions = @versions_on(board) else return board.add(name, unicode.trim(@fields.note), typed)
+  id = versions.now.id
+  board.describe(id, name, versions.note(@fields.note).to_save())
+  board.revise(id, versions.estimate_to_save(typed))
+  id
 }
 
-fn merge<T: Equal + Copy>(was: T, typed: T, now: T) -> T {
-  if typed == was { now } else { typed }
-}
-
-fn merge_estimates(was: Estimate, typed: Estimate, now: Estimate) -> Estimate {
+fn Versions.estimate_to_save(self, typed: Estimate) -> Estimate {
   figures = Figures {
-    temperature: merge(was.figures.temperature, typed.figures.temperature, now.figures.temperature),
-    noise: merge(was.figures.noise, typed.figures.noise, now.figures.noise),
-    weight: merge(was.figures.weight, typed.figures.weight, now.figures.weight),
-    cost: merge(was.figures.cost, typed.figures.cost, now.figures.cost),
+    temperature: @range(typed, :temperature).to_save(),
+    noise: @range(typed, :noise).to_save(),
+    weight: @range(typed, :weight).to_save(),
+    cost: @range(typed, :cost).to_save(),
   }
 
-  Estimate { stage: merge(was, typed, now).stage, figures }
+  Estimate { stage: @stage(typed).to_save(), figures }
 }
 
 // Whatever has changed since the editor opened is still there.

@@ -14,7 +14,7 @@ pub fn Draft.obstacle(self, board: Board) -> Obstacle? {
       and (result is none) == (have_same_estimates(now, was) and @fields.show(was))
   }
 
-  (some(was), some(now)) = (@original, @concept_on(board)) else return :removed
+  Versions { was, now } = @versions_on(board) else return :removed
   if now.estimate != was.estimate or now.earlier != was.earlier { return :revised_elsewhere }
   if @has_edits() { :unsaved_edits } else { none }
 }

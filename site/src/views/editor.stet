@@ -222,7 +222,7 @@ view Clashes(edit draft: Draft) {
       <ul>
         for at, clash in @clashes key at { <li>{describe(clash)}</li> }
       </ul>
-      if @clashes.any(clash => clash is :stage(_)) {
+      if @clashes.any(Clash.is_stage) {
         <p>
           "Saving makes it {@draft.fields.stage.label}. "
           "The ranges that you haven't edited keep their latest values."
