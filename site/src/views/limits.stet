@@ -3,7 +3,8 @@ import widgets/toasts
 import ../rules/figures { Measure, read_amount }
 import ../state
 import ../words
-import ./parts { AskBeforeLeaving, MeasureIcon }
+import ./parts { MeasureIcon }
+import ./saved_field { SavedField }
 
 pub view Limits() {
   <section class="panel">
@@ -15,29 +16,22 @@ pub view Limits() {
 }
 
 view Limit(measure: Measure) {
-  var typing: Text? = none
   live shown =
     state.current.requirements.limit(measure).map(it => words.number(measure, it)) else ""
 
   <label>
     <span><MeasureIcon measure={measure}/>{measure.label}</span>
     <div class="input">
-      <input
+      <SavedField
         aria-label="{measure.label} limit"
         inputmode="decimal"
         placeholder="No limit"
-        value={@typing else @shown}
-        on.input={@typing = value}
-        on.blur={@typing = none}
-        on.change={
-          @typing = none
-          set_limit(measure, value)
-        }
+        saved={@shown}
+        on.save={set_limit(measure, value)}
       />
       <span>{measure.unit}</span>
     </div>
   </label>
-  <AskBeforeLeaving has_unsaved_work={@typing is some(text) and text != @shown}/>
 }
 
 fn set_limit(measure: Measure, typed: Str) {

@@ -5,6 +5,7 @@ import ../rules/rates { Rate, Rates, read_places }
 import ../state
 import ../typed_range { TypedRange }
 import ./parts { AskBeforeLeaving, MeasureIcon }
+import ./saved_field { SavedField }
 
 // What has been typed for a rate, and not saved. An end that's none follows the board.
 data Typing { low: Text? = none, high: Text? = none, is_refused: Bool = false }
@@ -113,25 +114,16 @@ fn stays_within(id: Str, move: browser.Event?) -> Bool {
 }
 
 view PlacesField() {
-  var typing: Text? = none
-  live shown = "{state.current.places}"
-
   <label class="setting">
     <span>"Places on the shortlist"</span>
-    <input
+    <SavedField
       aria-label="Places"
       inputmode="numeric"
       autocomplete="off"
-      value={@typing else @shown}
-      on.input={@typing = value}
-      on.blur={@typing = none}
-      on.change={
-        @typing = none
-        set_places(value)
-      }
+      saved="{state.current.places}"
+      on.save={set_places(value)}
     />
   </label>
-  <AskBeforeLeaving has_unsaved_work={@typing is some(text) and text != @shown}/>
 }
 
 fn set_places(typed: Str) {
