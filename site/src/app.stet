@@ -4,7 +4,6 @@ import widgets/shortcuts { Command }
 import widgets/tabs
 import widgets/toasts
 import widgets/tooltips
-import ./rules/rates { Rate }
 import ./state
 import ./views/board_menu { BoardMenu, ExampleNotice, OvertakenNotice }
 import ./views/columns { Columns }
@@ -16,7 +15,7 @@ import ./views/navigation { Tab }
 import ./views/next_test { NextTest }
 import ./views/parts { AskBeforeLeaving }
 import ./views/range_map { RangeMap }
-import ./views/settings { UnsavedRate }
+import ./views/settings
 import ./views/shortlisting { Shortlisting }
 
 // The board is saved in one place, which takes care not to write over another tab's work.
@@ -67,8 +66,7 @@ view Page() {
       }
     </tabs.Panel>
     <Editor/>
-    <AskBeforeLeaving has_unsaved_work={state.has_failed_to_save}/>
-    for rate in Rate.all { <UnsavedRate rate={rate}/> }
+    <AskBeforeLeaving has_unsaved_work={state.has_failed_to_save or settings.has_unsaved_rate}/>
     <dialog.ConfirmDialog/>
     <toasts.ToastList/>
     <tooltips.Tooltips/>

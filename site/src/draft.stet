@@ -8,7 +8,7 @@ import ./rules/figures { Figures, Measure, Range }
 import ./rules/names
 import ./rules/shortlist { Mark, Shortlist }
 import ./rules/standing { Standing, Verdict, standing_of, standings }
-import ./typed_range { TypedRange }
+import ./typed_range { TypedRange, read_range }
 
 part draft/versions, draft/clashes, draft/agreeing, draft/saving, draft/taking_back, draft/preview
 
@@ -27,10 +27,12 @@ fn Fields.of(concept: Concept) -> Fields {
 
 pub fn Fields.estimate(self) -> Estimate? {
   claim (result is not none)
-    == (@ranges.size == 4 and @ranges.all(typed => typed.range() is not none))
+    == (@ranges.size == 4 and @ranges.all(it => read_range(it.best, it.worst) is not none))
   claim if result is some(estimate) {
-    estimate.stage == @stage
-      and every m: Measure { @ranges[Int(m)].range() == estimate.figures.range(m) }
+    estimate.stage == @stage and every m: Measure {
+      typed = @ranges[Int(m)]
+      read_range(typed.best, typed.worst) == estimate.figures.range(m)
+    }
   }
 
   [temperature, noise, weight, cost] = @ranges else return none

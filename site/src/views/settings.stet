@@ -3,35 +3,42 @@ import browser
 import widgets/toasts
 import ../rules/rates { Rate, Rates, read_places }
 import ../state
-import ../typed_range { TypedRange }
-import ./parts { AskBeforeLeaving, MeasureIcon }
+import ../typed_rate { TypedRate }
+import ./parts { MeasureIcon }
 import ./saved_field { SavedField }
 
-// What has been typed for a rate, and not saved. An end that's none follows the board.
-data Typing { low: Text? = none, high: Text? = none, is_refused: Bool = false }
+// These belong to the page and not to a view, since a refused rate is kept across views.
+var typed_rates: List<TypedRate> = Rate.all.map(_ => TypedRate {})
+live saved_rates = state.current.rates
 
-var typings: List<Typing> = Rate.all.map(_ => Typing {})
+pub live has_unsaved_rate =
+  Rate.all.any(rate => @typed_rates[Int(rate)].differs_from(@saved_rates.range(rate)))
 
-fn as_saved(rate: Rate) -> TypedRange {
-  state.current.rates.range(rate).map(range => TypedRange.of(:cost, range)) else TypedRange {}
-}
-
-fn in_fields(rate: Rate) -> TypedRange {
-  (typing, saved) = (@typings[Int(rate)], as_saved(rate))
-  TypedRange { best: typing.low else saved.best, worst: typing.high else saved.worst }
-}
-
-fn forget_typing(rate: Rate) { @typings[Int(rate)] = Typing {} }
+fn forget_typing(rate: Rate) { @typed_rates[Int(rate)] = TypedRate {} }
 
 fn save(rate: Rate) {
-  typed = in_fields(rate)
-  if typed.rate_problem() is not none {
-    @typings[Int(rate)].is_refused = true
+  (typed, saved) = (copy @typed_rates[Int(rate)], @saved_rates.range(rate))
+  if typed.problem(saved) is not none {
+    @typed_rates[Int(rate)].is_refused = true
     return
   }
 
-  if typed != as_saved(rate) { state.change(it => it.set_rate(rate, typed.range())) }
+  if typed.differs_from(saved) { state.change(it => it.set_rate(rate, typed.range(saved))) }
   forget_typing(rate)
+}
+
+var previous_rates = Rates {}
+
+// A refused rate is dropped when that saved rate changes, as by Undo or in another tab.
+task give_way_to_new_rates {
+  restart on @saved_rates
+
+  for rate in Rate.all {
+    has_changed = @saved_rates.range(rate) != @previous_rates.range(rate)
+    if has_changed and @typed_rates[Int(rate)].is_refused { forget_typing(rate) }
+  }
+
+  @previous_rates = @saved_rates
 }
 
 pub view Settings() {
@@ -40,7 +47,7 @@ pub view Settings() {
       <h2>"Rates" <small>"What each is worth to you, from low to high"</small></h2>
       <button
         class="ghost small"
-        disabled={state.current.rates == Rates {}}
+        disabled={@saved_rates == Rates {}}
         on.click={state.change(it => for rate in Rate.all { it.set_rate(rate, none) })}
       >
         "Clear rates"
@@ -53,22 +60,10 @@ pub view Settings() {
   </section>
 }
 
-// This is drawn whichever view is showing, since a refused rate is kept until it's dealt with.
-pub view UnsavedRate(rate: Rate) {
-  live saved = state.current.rates.range(rate)
-
-  task give_way_to_a_new_rate {
-    restart on @saved
-
-    if @typings[Int(rate)].is_refused { forget_typing(rate) }
-  }
-
-  <AskBeforeLeaving has_unsaved_work={in_fields(rate) != as_saved(rate)}/>
-}
-
 // The two ends are saved together, at Enter or on leaving both, so that half a range never is.
 view RateFields(rate: Rate) {
-  live typed = in_fields(rate)
+  live typed = @typed_rates[Int(rate)]
+  live saved = @saved_rates.range(rate)
 
   <div
     class="setting"
@@ -88,8 +83,8 @@ view RateFields(rate: Rate) {
         placeholder="Low"
         inputmode="decimal"
         autocomplete="off"
-        value={@typed.best}
-        on.input={@typings[Int(rate)].low = value}
+        value={@typed.low_text(@saved)}
+        on.input={@typed_rates[Int(rate)].low = value}
       />
       <span class="muted">"to"</span>
       <input
@@ -97,11 +92,11 @@ view RateFields(rate: Rate) {
         placeholder="High"
         inputmode="decimal"
         autocomplete="off"
-        value={@typed.worst}
-        on.input={@typings[Int(rate)].high = value}
+        value={@typed.high_text(@saved)}
+        on.input={@typed_rates[Int(rate)].high = value}
       />
     </div>
-    if @typings[Int(rate)].is_refused and @typed.rate_problem() is some(problem) {
+    if @typed.is_refused and @typed.problem(@saved) is some(problem) {
       <small class="danger" role="alert">"Not saved. {problem}"</small>
     }
   </div>
