@@ -5,7 +5,7 @@ import widgets/tabs
 import widgets/toasts
 import widgets/tooltips
 import ./state
-import ./views/board_menu { BoardMenu, ExampleNotice, OvertakenNotice }
+import ./views/board_menu { BoardMenu, ExampleNotice }
 import ./views/columns { Columns }
 import ./views/editor { Editor }
 import ./views/funnel { Funnel }
@@ -17,6 +17,7 @@ import ./views/parts { AskBeforeLeaving }
 import ./views/range_map { RangeMap }
 import ./views/settings
 import ./views/shortlisting { Shortlisting }
+import ./views/storage_alerts { OvertakenAlert, UnreadableAlert }
 
 // The board is saved in one place, which takes care not to write over another tab's work.
 claim never uses Storage.set except [state.save, state.discard_unreadable]
@@ -42,7 +43,8 @@ fn press(key: KeyEvent) {
 view Page() {
   <main on.keydown={press(event)}>
     <Masthead/>
-    <OvertakenNotice/>
+    <OvertakenAlert/>
+    <UnreadableAlert/>
     <ExampleNotice/>
     <div class="overview">
       <div class="stack"><Funnel/><Limits/></div>
