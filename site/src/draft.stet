@@ -6,7 +6,7 @@ import ./rules/board {
 import ./rules/concept { Concept, Estimate, Stage }
 import ./rules/figures { Figures, Measure, Range }
 import ./rules/names
-import ./rules/shortlist { Mark, Shortlist }
+import ./rules/shortlist/shortlist { Mark, Shortlist }
 import ./rules/standing { Standing, Verdict, standing_of, standings }
 import ./typed_range { TypedRange, read_range }
 

@@ -2,13 +2,13 @@
 import storage
 import extra/undo as versions
 import ./example
-import ./rules/advice
 import ./rules/board { Board }
 import ./rules/contests
 import ./rules/figures { Measure }
 import ./rules/names
+import ./rules/next_test
 import ./rules/reading
-import ./rules/shortlist { Shortlist }
+import ./rules/shortlist/shortlist { Shortlist }
 import ./rules/standing
 import ./scale { Scale }
 
@@ -22,7 +22,7 @@ tested claim names.first_unclear(@current.concepts) is none
 pub live standings = standing.standings(@current)
 pub live running = standing.in_running(@standings)
 pub live pairings = contests.pair_up(@running)
-pub live trials = advice.rank_trials(@running, @pairings.contests, @current.requirements)
+pub live trials = next_test.rank_trials(@running, @pairings.contests, @current.requirements)
 pub live shortlist = Shortlist.of(@current)
 live scales = Measure.all.map(measure => Scale.across(@current, measure))
 

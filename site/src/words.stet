@@ -1,13 +1,13 @@
 // How figures and findings are put into words.
-import ./rules/advice { Outcome, Trial }
 import ./rules/board { Board }
 import ./rules/concept { Concept }
 import ./rules/contests { Contest }
-import ./rules/deciding { Candidate }
-import ./rules/doubts { Doubts, Remedy }
 import ./rules/figures { Hundredths, Measure, Range }
+import ./rules/next_test { Outcome, Trial }
+import ./rules/shortlist/advice { Candidate }
+import ./rules/shortlist/doubts { Doubts, Remedy }
+import ./rules/shortlist/totals { Excess, Prices }
 import ./rules/standing { Standing }
-import ./rules/totals { Excess, Prices }
 
 pub const amount_rule = "a number from 0 to 99999 with up to two decimals, such as 12.75"
 

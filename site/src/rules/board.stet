@@ -4,8 +4,8 @@ import ./beating { beats }
 import ./concept { Concept, Estimate }
 import ./figures { Amount, Measure, Range }
 import ./names
-import ./rates { Places, Rate, Rates }
 import ./requirements { Requirements }
+import ./shortlist/rates { Places, Rate, Rates }
 
 pub type Board {
   pub readonly concepts: Map<Int, Concept>,

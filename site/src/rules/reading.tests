@@ -1,5 +1,5 @@
-import ./rates { Rates }
 import ./samples { board_of, four_survivors, old_file }
+import ./shortlist/rates { Rates }
 
 // B is dropped for A. The names are put into the text, as they would be by editing a file.
 fn written_with(new_names: [Str]) -> Text {

@@ -2,8 +2,9 @@
 import ./beating { beats }
 import ./board { Board }
 import ./concept { Concept }
-import ./figures { Measure }
+import ./figures { Measure, Range }
 import ./requirements { fit }
+import ./shortlist/rates { Places, Rate }
 
 pub table Verdict | label: Str             | is_in_running: Bool {
   ready           | "Ready to prototype"   | true
@@ -129,4 +130,19 @@ spec fn has_a_better(concept: Concept, board: Board) -> Bool {
 // This adds up unlike units, so it's only good for choosing which rival to name.
 fn total_worst(concept: Concept) -> Int {
   Measure.all.sum(measure => concept.figures().range(measure).worst.units)
+}
+
+// The shortlist's settings change no verdict. Contests and the best next test are worked out from
+// the standings and the requirements alone.
+pub proof fn settings_change_no_verdict(board: Board, rate: Rate, range: Range?, places: Places) {
+  spec changed = with_settings(board, rate, range, places)
+  claim changed.concepts == board.concepts and changed.requirements == board.requirements
+  claim standings(changed) == standings(board)
+}
+
+spec fn with_settings(board: Board, rate: Rate, range: Range?, places: Places) -> Board {
+  var changed = board
+  changed.set_rate(rate, range)
+  changed.set_places(places)
+  changed
 }

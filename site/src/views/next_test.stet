@@ -1,7 +1,7 @@
 // The test that's recommended, with what each of its results would mean.
 import icons { Icon }
-import ../rules/advice { Outcome, Trial }
 import ../rules/figures { Amount, Hundredths }
+import ../rules/next_test { Outcome, Trial }
 import ../scale { Scale }
 import ../state
 import ../words

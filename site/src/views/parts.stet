@@ -3,9 +3,9 @@ import icons { Icon }
 import router
 import ../rules/concept { Concept }
 import ../rules/figures { Measure, Range }
-import ../rules/shortlist { Mark }
+import ../rules/shortlist/shortlist { Mark }
+import ../rules/shortlist/totals { Excess }
 import ../rules/standing { Verdict }
-import ../rules/totals { Excess }
 import ../scale { Scale, percent_between }
 import ../words
 

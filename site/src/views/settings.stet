@@ -1,7 +1,7 @@
 // The fields for the shortlist's rates and places.
 import browser
 import widgets/toasts
-import ../rules/rates { Rate, Rates, read_places }
+import ../rules/shortlist/rates { Rate, Rates, read_places }
 import ../state
 import ../typed_rate { TypedRate }
 import ./parts { MeasureIcon }

@@ -1,10 +1,10 @@
 // Which of the concepts in the running to build.
 import icons { Icon }
 import ../rules/concept { Concept }
-import ../rules/deciding { advise }
-import ../rules/doubts { doubts_about }
-import ../rules/shortlist { Shortlist }
-import ../rules/totals { Excess }
+import ../rules/shortlist/advice as deciding { advise }
+import ../rules/shortlist/doubts { doubts_about }
+import ../rules/shortlist/shortlist { Shortlist }
+import ../rules/shortlist/totals { Excess }
 import ../state
 import ../words
 import ./editor

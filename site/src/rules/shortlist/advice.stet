@@ -1,9 +1,9 @@
-// Which figure to test, so as to settle the shortlist.
-import ./concept { Concept }
-import ./contests { could_beat }
+// The shortlist's advice: which figure to test so as to settle it, or why there's none.
+import ../concept { Concept }
+import ../contests { could_beat }
+import ../figures { Hundredths, Measure, Range }
+import ../requirements { fit }
 import ./doubts { is_close_rival, remedy }
-import ./figures { Hundredths, Measure, Range }
-import ./requirements { fit }
 import ./shortlist { Shortlist, may_precede, order_key }
 import ./totals { Prices }
 

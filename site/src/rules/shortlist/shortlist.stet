@@ -1,10 +1,10 @@
 // Which of the concepts in the running have earned one of the places.
-import ./board { Board }
-import ./concept { Concept }
-import ./figures { Measure }
+import ../board { Board }
+import ../concept { Concept }
+import ../figures { Measure }
+import ../requirements { Requirements, fit }
+import ../standing { in_running, running_is_exact, standings }
 import ./rates { Places }
-import ./requirements { Requirements, fit }
-import ./standing { in_running, running_is_exact, standings }
 import ./totals { Excess, Prices, middle_total }
 
 pub table Mark | label: Str {

@@ -1,7 +1,7 @@
 // Why a concept is undecided.
-import ./concept { Concept }
-import ./figures { Figures, Measure }
-import ./requirements { fit }
+import ../concept { Concept }
+import ../figures { Figures, Measure }
+import ../requirements { fit }
 import ./shortlist { Shortlist, Terms }
 import ./totals { best_case_is_best, most_excess, outranks }
 

@@ -1,11 +1,7 @@
-// The harms that the shortlist must never do, whatever the figures and rates turn out to be.
-import ./board { Board }
-import ./concept { Concept }
-import ./figures { Range }
-import ./rates { Places, Rate }
-import ./requirements { Requirements, is_allowed }
+// The shortlist's marks hold true, whatever the figures and rates turn out to be.
+import ../concept { Concept }
+import ../requirements { Requirements, is_allowed }
 import ./shortlist { Shortlist }
-import ./standing { standings }
 import ./totals { TrueFigures, TrueRates, excess_is_bounded, middle_total, outranking_keeps_order }
 
 // One way that everything could turn out. `figures` is keyed by the concepts' ids.
@@ -105,18 +101,4 @@ pub proof fn marks_never_clash(list: Shortlist, concept: Concept) {
     outranking_keeps_order(it.figures(), concept.figures(), list.terms.prices)
     outranking_keeps_order(concept.figures(), it.figures(), list.terms.prices)
   }
-}
-
-// Contests and the best next test are worked out from the standings and the requirements alone.
-pub proof fn settings_change_no_verdict(board: Board, rate: Rate, range: Range?, places: Places) {
-  spec changed = with_settings(board, rate, range, places)
-  claim changed.concepts == board.concepts and changed.requirements == board.requirements
-  claim standings(changed) == standings(board)
-}
-
-spec fn with_settings(board: Board, rate: Rate, range: Range?, places: Places) -> Board {
-  var changed = board
-  changed.set_rate(rate, range)
-  changed.set_places(places)
-  changed
 }

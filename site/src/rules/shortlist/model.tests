@@ -1,15 +1,15 @@
 // The shortlist, compared with a model that tries every corner of the figures and rates. A total is
 // linear in each of them, so its extremes are at those corners.
 import random
-import ./rules/board { Board }
-import ./rules/concept { Concept, Estimate }
-import ./rules/deciding { Advice, Candidate, Threat, advise }
-import ./rules/doubts { doubts_about }
-import ./rules/figures { Figures, Hundredths, Measure, Range }
-import ./rules/rates { Rate }
-import ./rules/shortlist { Mark, Shortlist }
-import ./rules/standing { in_running, standings }
-import ./words
+import ../../words
+import ../board { Board }
+import ../concept { Concept, Estimate }
+import ../figures { Figures, Hundredths, Measure, Range }
+import ../standing { in_running, standings }
+import ./advice { Advice, Candidate, Threat, advise }
+import ./doubts { doubts_about }
+import ./rates { Rate }
+import ./shortlist { Mark, Shortlist }
 
 // A corner has a value for each measure, in hundredths.
 fn corners(ranges: [Range]) -> List<List<Int>> {

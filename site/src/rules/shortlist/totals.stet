@@ -1,6 +1,6 @@
 // A concept's total is its cost, plus each other figure times its rate. Totals are counted in
 // hundredths of a cent, so they're exact.
-import ./figures { Amount, Figures, Hundredths, Measure, Range }
+import ../figures { Amount, Figures, Hundredths, Measure, Range }
 import ./rates { Rate, Rates }
 
 // The rates, once all three are set.

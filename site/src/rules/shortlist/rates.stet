@@ -1,6 +1,6 @@
 // The shortlist's settings: what each measure is worth in dollars, and how many can be built.
 import json { Json }
-import ./figures { Measure, Range }
+import ../figures { Measure, Range }
 
 pub type Places = Int where 1 <= it <= 99, "must be from 1 to 99"
 

@@ -1,4 +1,4 @@
-import ./samples { range, ranges }
+import ../samples { range, ranges }
 
 fn per_degree(rate: Str) -> Prices {
   Prices { temperature: range(rate), noise: range("0"), weight: range("0") }

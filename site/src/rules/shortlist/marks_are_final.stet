@@ -1,15 +1,15 @@
 // Once testing is said to be over, no results change who is shortlisted or undecided.
-import ./beating { no_result_overturns }
-import ./board { Board }
-import ./concept { Concept }
-import ./contests { trade_off_is_final }
-import ./deciding { advise, leaves_nothing_to_test }
+import ../beating { no_result_overturns }
+import ../board { Board }
+import ../concept { Concept }
+import ../contests { trade_off_is_final }
+import ../figures { Measure }
+import ../requirements { fit }
+import ../standing { running_is_exact, standing_of }
+import ./advice { advise, leaves_nothing_to_test }
 import ./doubts { remedy_is_right }
-import ./figures { Measure }
-import ./promises { marks_never_clash }
-import ./requirements { fit }
+import ./marks_are_sound { marks_never_clash }
 import ./shortlist { Shortlist }
-import ./standing { running_is_exact, standing_of }
 import ./totals { middle_total, outranking_is_transitive, outranking_keeps_order, outranking_lasts }
 
 // The harm would be to stop testing while a result could still change what gets built.
