@@ -20,7 +20,7 @@ fn is_better(ours: [Int], theirs: [Int]) -> Bool {
   ours != theirs and [0, 1, 2, 3].all(at => ours[at] <= theirs[at])
 }
 
-fn is_undecided(first: SmallFigures, second: SmallFigures) -> Bool {
+fn is_contest(first: SmallFigures, second: SmallFigures) -> Bool {
   is_better(best(first), worst(second)) or is_better(best(second), worst(first))
 }
 
@@ -55,7 +55,7 @@ test "the page's verdicts and contests match the model's" (
 
   expect tab.is_visible("{running.size} of 5 still in the running")
   for id, concept in running {
-    contests = running.count((rival_id, rival) => rival_id != id and is_undecided(concept, rival))
+    contests = running.count((rival_id, rival) => rival_id != id and is_contest(concept, rival))
     link = tab.texts(css("#concept-{id} .link"))[0]
     expect link.starts_with(if contests == 0 { "No open" } else { "{contests} open" })
   }

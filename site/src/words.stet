@@ -6,7 +6,8 @@ import ./rules/figures { Hundredths, Measure, Range }
 import ./rules/next_test { Outcome, Trial }
 import ./rules/shortlist/advice { Candidate }
 import ./rules/shortlist/doubts { Doubts, Remedy }
-import ./rules/shortlist/totals { Excess, Prices }
+import ./rules/shortlist/rates { CompleteRates }
+import ./rules/shortlist/totals { Excess }
 import ./rules/standing { Standing }
 
 pub const amount_rule = "a number from 0 to 99999 with up to two decimals, such as 12.75"
@@ -156,8 +157,8 @@ pub fn why_undecided(doubts: Doubts) -> List<Text> {
   sentences
 }
 
-pub fn why_widest(chosen: Candidate, prices: Prices) -> Text {
-  (ends, worth) = (range(chosen.measure, chosen.range()), amount(:cost, chosen.dollars(prices)))
+pub fn why_widest(chosen: Candidate, rates: CompleteRates) -> Text {
+  (ends, worth) = (range(chosen.measure, chosen.range()), amount(:cost, chosen.dollars(rates)))
   "Its range of {ends} is worth up to {worth}. No figure that keeps the shortlist open is worth more."
 }
 

@@ -164,7 +164,7 @@ pub fn Board.delete(edit self, id: Int) {
 
 // Each concept that was dropped for this rival is back, and the rest are as they were.
 pub spec fn are_reopened(before: Board, after: Board, rival: Concept) -> Bool {
-  has_same_settings(before, after) and every id: Int {
+  has_same_settings_and_order(before, after) and every id: Int {
     if before.concepts.get(id) is some(was) and was.status == :dropped(rival.id) {
       after.concepts.get(id) == Concept { ..was, status: :reopened(rival.name) }
     } else {
@@ -175,12 +175,12 @@ pub spec fn are_reopened(before: Board, after: Board, rival: Concept) -> Bool {
 
 // Apart from this concept, nothing has been added, removed or changed.
 pub spec fn others_are_untouched(before: Board, after: Board, id: Int) -> Bool {
-  has_same_settings(before, after) and every other: Int {
+  has_same_settings_and_order(before, after) and every other: Int {
     other == id or after.concepts.get(other) == before.concepts.get(other)
   }
 }
 
-spec fn has_same_settings(before: Board, after: Board) -> Bool {
+spec fn has_same_settings_and_order(before: Board, after: Board) -> Bool {
   after.requirements == before.requirements
     and after.rates == before.rates
     and after.places == before.places
@@ -241,7 +241,7 @@ pub fn Board.mend_names(edit self) {
 }
 
 pub spec fn differ_only_in_names(before: Board, after: Board) -> Bool {
-  has_same_settings(before, after) and every id: Int {
+  has_same_settings_and_order(before, after) and every id: Int {
     after.concepts.get(id).map(without_name) == before.concepts.get(id).map(without_name)
   }
 }

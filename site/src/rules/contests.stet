@@ -1,4 +1,4 @@
-// What's still undecided between two concepts that are both in the running.
+// What's still open between two concepts that are both in the running.
 import ./beating { beats }
 import ./concept { Concept }
 import ./figures { Figures, Measure }
@@ -136,7 +136,7 @@ fn contest_led_by(leader: Concept, trailer: Concept) -> Contest? {
 // Neither concept in a trade-off can beat the other, however the tests come out.
 pub data Pairings { contests: List<Contest> = [], trade_offs: List<(Concept, Concept)> = [] }
 
-spec fn is_undecided(a: Concept, b: Concept) -> Bool {
+spec fn is_contest(a: Concept, b: Concept) -> Bool {
   could_beat(a.figures(), b.figures()) or could_beat(b.figures(), a.figures())
 }
 
@@ -146,7 +146,7 @@ spec fn is_pair(pair: (Concept, Concept), a: Concept, b: Concept) -> Bool {
 
 // If either could win, the one that's nearer to winning leads.
 fn contest_between(first: Concept, second: Concept) -> Contest? {
-  claim (result is not none) == is_undecided(first, second)
+  claim (result is not none) == is_contest(first, second)
   claim if result is some(contest) { is_pair((contest.leader, contest.trailer), first, second) }
   claim if result is some(contest) and contest.is_two_way {
     contest.total_doubt <= doubt_in_all(contest.trailer.figures(), contest.leader.figures())
@@ -159,7 +159,7 @@ fn contest_between(first: Concept, second: Concept) -> Contest? {
 // The pair is listed once, either way round. It's a contest if either could win, or else a
 // trade-off.
 spec fn Pairings.lists_once(self, a: Concept, b: Concept) -> Bool {
-  @times_listed(a, b) == if is_undecided(a, b) { (1, 0) } else { (0, 1) }
+  @times_listed(a, b) == if is_contest(a, b) { (1, 0) } else { (0, 1) }
 }
 
 spec fn Pairings.times_listed(self, a: Concept, b: Concept) -> (Int, Int) {

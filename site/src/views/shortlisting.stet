@@ -62,7 +62,7 @@ view WhatToTest(list: Shortlist) {
       :test(chosen) => {
         <hgroup>
           <h3>{words.test_title(chosen.concept, chosen.measure)}</h3>
-          <p class="muted">{words.why_widest(chosen, list.terms.prices)}</p>
+          <p class="muted">{words.why_widest(chosen, list.terms.rates)}</p>
         </hgroup>
         <button class="primary" on.click={editor.enter_result(chosen.concept, chosen.measure)}>
           "Enter the result"

@@ -4,23 +4,23 @@ import ../contests { could_beat }
 import ../figures { Hundredths, Measure, Range }
 import ../requirements { fit }
 import ./doubts { is_close_rival, remedy }
+import ./rates { CompleteRates }
 import ./shortlist { Shortlist, may_precede, order_key }
-import ./totals { Prices }
 
 pub data Candidate { concept: Concept, measure: Measure }
 
 pub fn Candidate.range(self) -> Range { @concept.figures().range(@measure) }
 
 // The range's width at the top of its rate, in hundredths of a cent.
-fn Candidate.width(self, prices: Prices) -> Int {
+fn Candidate.width(self, rates: CompleteRates) -> Int {
   claim if @measure == :cost { result == 100 * @range().width() }
 
-  @range().width() * prices.range(@measure).worst.units
+  @range().width() * rates.range(@measure).worst.units
 }
 
 // The same width, rounded up to the cent.
-pub fn Candidate.dollars(self, prices: Prices) -> Hundredths {
-  Hundredths.units(@width(prices).ceil_div(100))
+pub fn Candidate.dollars(self, rates: CompleteRates) -> Hundredths {
+  Hundredths.units(@width(rates).ceil_div(100))
 }
 
 // Results could have the rival beat the concept, which would take that off the list.
@@ -33,14 +33,14 @@ pub fn advise(list: Shortlist) -> Advice {
   claim (result == :settled) == (is_decided and first_threat(list) is none)
   claim if result is :test(chosen) { candidates(list).has(chosen) }
   claim every other in candidates(list) {
-    result is :test(chosen) and is_preferred(chosen, other, list.terms.prices)
+    result is :test(chosen) and is_preferred(chosen, other, list.terms.rates)
   }
 
   claim if result is :may_change(threat) { first_threat(list) == threat }
   claim if result is :settled | :beyond_tests { leaves_nothing_to_test(list) }
 
   has_undecided = list.running.any(it => list.mark(it) == :undecided)
-  if has_undecided and widest(candidates(list), list.terms.prices) is some(chosen) {
+  if has_undecided and widest(candidates(list), list.terms.rates) is some(chosen) {
     return :test(chosen)
   }
 
@@ -79,8 +79,8 @@ fn first_threat(list: Shortlist) -> Threat? {
           and rival != concept
           and could_beat(rival.figures(), concept.figures()) {
         result is some(first)
-          and may_precede(first.concept, concept, list.terms.prices)
-          and (first.concept != concept or may_precede(first.rival, rival, list.terms.prices))
+          and may_precede(first.concept, concept, list.terms.rates)
+          and (first.concept != concept or may_precede(first.rival, rival, list.terms.rates))
       }
     }
   }
@@ -97,14 +97,14 @@ fn threatens(rival: Concept, concept: Concept, list: Shortlist) -> Bool {
     and could_beat(rival.figures(), concept.figures())
 }
 
-fn widest(all: [Candidate], prices: Prices) -> Candidate? {
+fn widest(all: [Candidate], rates: CompleteRates) -> Candidate? {
   claim if result is some(chosen) {
-    all.has(chosen) and every other in all { is_preferred(chosen, other, prices) }
+    all.has(chosen) and every other in all { is_preferred(chosen, other, rates) }
   } else {
     all.is_empty()
   }
 
-  all.min_by(it => (-it.width(prices), order_key(it.concept, prices), Int(it.measure)))
+  all.min_by(it => (-it.width(rates), order_key(it.concept, rates), Int(it.measure)))
 }
 
 fn candidates(list: Shortlist) -> List<Candidate> {
@@ -127,12 +127,10 @@ spec fn is_candidate(it: Candidate, list: Shortlist) -> Bool {
   }
 }
 
-spec fn is_preferred(chosen: Candidate, other: Candidate, prices: Prices) -> Bool {
-  if chosen.width(prices) != other.width(prices) {
-    return chosen.width(prices) > other.width(prices)
-  }
+spec fn is_preferred(chosen: Candidate, other: Candidate, rates: CompleteRates) -> Bool {
+  if chosen.width(rates) != other.width(rates) { return chosen.width(rates) > other.width(rates) }
 
-  if chosen.concept != other.concept { return may_precede(chosen.concept, other.concept, prices) }
+  if chosen.concept != other.concept { return may_precede(chosen.concept, other.concept, rates) }
 
   Int(chosen.measure) <= Int(other.measure)
 }

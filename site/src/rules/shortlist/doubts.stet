@@ -9,13 +9,13 @@ import ./totals { best_case_is_best, most_excess, outranks }
 pub type Remedy = results | narrower_rates | none_for_a_tie
 
 pub fn remedy(first: Concept, second: Concept, terms: Terms) -> Remedy {
-  (ours, theirs, prices) = (first.figures(), second.figures(), terms.prices)
-  if outranks(ours.at_best(), theirs.at_worst(), prices)
-      or outranks(theirs.at_best(), ours.at_worst(), prices) {
+  (ours, theirs, rates) = (first.figures(), second.figures(), terms.rates)
+  if outranks(ours.at_best(), theirs.at_worst(), rates)
+      or outranks(theirs.at_best(), ours.at_worst(), rates) {
     return :results
   }
 
-  is_tie = most_excess(ours, theirs, prices) == 0 and most_excess(theirs, ours, prices) == 0
+  is_tie = most_excess(ours, theirs, rates) == 0 and most_excess(theirs, ours, rates) == 0
   if is_tie { :none_for_a_tie } else { :narrower_rates }
 }
 
@@ -32,15 +32,15 @@ pub proof fn remedy_is_right(
   spec ours = first.figures()
   spec theirs = second.figures()
   spec found = remedy(first, second, terms)
-  claim if outranks(a, b, terms.prices) or outranks(b, a, terms.prices) { found == :results }
+  claim if outranks(a, b, terms.rates) or outranks(b, a, terms.rates) { found == :results }
   claim if found == :results {
-    outranks(ours.at_best(), theirs.at_worst(), terms.prices)
-      or outranks(theirs.at_best(), ours.at_worst(), terms.prices)
+    outranks(ours.at_best(), theirs.at_worst(), terms.rates)
+      or outranks(theirs.at_best(), ours.at_worst(), terms.rates)
   }
 
   // Either side could be the one to win, so the argument runs both ways.
-  best_case_is_best(ours, theirs, terms.prices, a, b)
-  best_case_is_best(theirs, ours, terms.prices, b, a)
+  best_case_is_best(ours, theirs, terms.rates, a, b)
+  best_case_is_best(theirs, ours, terms.rates, b, a)
 }
 
 pub fn is_close_rival(rival: Concept, of: Concept, list: Shortlist) -> Bool {

@@ -73,16 +73,16 @@ proof fn reserve_rests_on_the_kept(list: Shortlist, concept: Concept) {
     >= list.terms.places
 
   // Of it and the others in reserve that outrank it, take the one with the lowest total.
-  prices = list.terms.prices
+  rates = list.terms.rates
   above = list.running.filter(
     it => not is_kept(it, list) and (it == concept or list.terms.outranks(it, concept))
   )
-  if above.min_by(it => middle_total(it.figures(), prices)) is some(top) {
+  if above.min_by(it => middle_total(it.figures(), rates)) is some(top) {
     prove every it in list.running {
       if list.terms.outranks(it, top) { is_kept(it, list) and list.terms.outranks(it, concept) }
     } by {
-      outranking_is_transitive(it.figures(), top.figures(), concept.figures(), prices)
-      outranking_keeps_order(it.figures(), top.figures(), prices)
+      outranking_is_transitive(it.figures(), top.figures(), concept.figures(), rates)
+      outranking_keeps_order(it.figures(), top.figures(), rates)
     }
 
     marks_never_clash(list, top)
@@ -112,7 +112,7 @@ proof fn shortlisted_stays(list: Shortlist, later: Shortlist, was: Concept, now:
       if is_narrowed(b, a) and terms.outranks(was, a) { terms.outranks(now, b) }
     }
   } by {
-    outranking_lasts(was.figures(), a.figures(), terms.prices, now.figures(), b.figures())
+    outranking_lasts(was.figures(), a.figures(), terms.rates, now.figures(), b.figures())
   }
 
   fits_by_id(
@@ -135,7 +135,7 @@ proof fn reserve_stays(list: Shortlist, later: Shortlist, was: Concept, now: Con
       }
     }
   } by {
-    outranking_lasts(a.figures(), was.figures(), terms.prices, b.figures(), now.figures())
+    outranking_lasts(a.figures(), was.figures(), terms.rates, b.figures(), now.figures())
   }
 
   reserve_rests_on_the_kept(list, was)
@@ -169,7 +169,7 @@ proof fn pairs_stay(list: Shortlist, later: Shortlist, was: Concept, now: Concep
     }
   }
 
-  prices = list.terms.prices
+  rates = list.terms.rates
   prove every a in list.running {
     every b in later.running {
       if is_narrowed(b, a) and is_kept(a, list) and a.id != was.id {
@@ -179,10 +179,10 @@ proof fn pairs_stay(list: Shortlist, later: Shortlist, was: Concept, now: Concep
     }
   } by {
     remedy_is_right(was, a, list.terms, now.figures(), b.figures())
-    outranking_lasts(was.figures(), a.figures(), prices, now.figures(), b.figures())
-    outranking_lasts(a.figures(), was.figures(), prices, b.figures(), now.figures())
-    outranking_keeps_order(now.figures(), b.figures(), prices)
-    outranking_keeps_order(b.figures(), now.figures(), prices)
+    outranking_lasts(was.figures(), a.figures(), rates, now.figures(), b.figures())
+    outranking_lasts(a.figures(), was.figures(), rates, b.figures(), now.figures())
+    outranking_keeps_order(now.figures(), b.figures(), rates)
+    outranking_keeps_order(b.figures(), now.figures(), rates)
   }
 }
 
@@ -203,7 +203,7 @@ proof fn stays_unshortlisted(list: Shortlist, later: Shortlist, was: Concept, no
     prove every it in list.running {
       if terms.outranks(it, reserve) { it.id != was.id and not terms.outranks(was, it) }
     } by {
-      outranking_is_transitive(was.figures(), it.figures(), reserve.figures(), terms.prices)
+      outranking_is_transitive(was.figures(), it.figures(), reserve.figures(), terms.rates)
     }
   } else {
     prove list.running.count(it => it.id != was.id and not terms.outranks(was, it)) >= terms.places

@@ -8,7 +8,7 @@ import ./totals { TrueFigures, TrueRates, excess_is_bounded, middle_total, outra
 pub spec data Truth { figures: Map<Int, TrueFigures>, rates: TrueRates }
 
 spec fn Truth.is_possible(self, list: Shortlist) -> Bool {
-  @rates.is_within(list.terms.prices) and every it in list.running {
+  @rates.is_within(list.terms.rates) and every it in list.running {
     @figures.has(it.id) and @figures[it.id].is_within(it.figures())
   }
 }
@@ -61,8 +61,8 @@ proof fn marks_are_borne_out(list: Shortlist, concept: Concept, truth: Truth) {
       and (if list.terms.outranks(concept, it) { truth.total(concept) < truth.total(it) })
   } by {
     (a, b) = (truth.figures[it.id], truth.figures[concept.id])
-    excess_is_bounded(it.figures(), concept.figures(), list.terms.prices, a, b, truth.rates)
-    excess_is_bounded(concept.figures(), it.figures(), list.terms.prices, b, a, truth.rates)
+    excess_is_bounded(it.figures(), concept.figures(), list.terms.rates, a, b, truth.rates)
+    excess_is_bounded(concept.figures(), it.figures(), list.terms.rates, b, a, truth.rates)
   }
 }
 
@@ -71,11 +71,11 @@ pub proof fn places_are_never_overfilled(list: Shortlist) {
 
   // The last of the shortlisted outranks none of the others.
   chosen = list.running.filter(it => list.mark(it) == :shortlisted)
-  if chosen.max_by(it => middle_total(it.figures(), list.terms.prices)) is some(last) {
+  if chosen.max_by(it => middle_total(it.figures(), list.terms.rates)) is some(last) {
     prove every it in list.running {
       if list.mark(it) == :shortlisted { not list.terms.outranks(last, it) }
     } by {
-      outranking_keeps_order(last.figures(), it.figures(), list.terms.prices)
+      outranking_keeps_order(last.figures(), it.figures(), list.terms.rates)
     }
 
     prove list.running.count(it => it.id == last.id) <= 1
@@ -98,7 +98,7 @@ pub proof fn marks_never_clash(list: Shortlist, concept: Concept) {
     }
   } by {
     // If each outranked the other, each would come before the other in the list.
-    outranking_keeps_order(it.figures(), concept.figures(), list.terms.prices)
-    outranking_keeps_order(concept.figures(), it.figures(), list.terms.prices)
+    outranking_keeps_order(it.figures(), concept.figures(), list.terms.rates)
+    outranking_keeps_order(concept.figures(), it.figures(), list.terms.rates)
   }
 }

@@ -36,5 +36,31 @@ pub fn Rates.set(edit self, rate: Rate, range: Range?) {
   }
 }
 
+// The rates, once all three are set.
+pub data CompleteRates { temperature: Range, noise: Range, weight: Range }
+
+pub fn CompleteRates.of(rates: Rates) -> CompleteRates? {
+  claim (result is none) == any r: Rate { rates.range(r) is none }
+  claim if result is some(complete) {
+    every r: Rate { rates.range(r) == complete.range(r.measure) }
+  }
+
+  CompleteRates {
+    temperature: try rates.temperature,
+    noise: try rates.noise,
+    weight: try rates.weight,
+  }
+}
+
+// A dollar of cost is worth just a dollar.
+pub fn CompleteRates.range(self, measure: Measure) -> Range {
+  match measure {
+    :temperature => @temperature
+    :noise => @noise
+    :weight => @weight
+    :cost => Range.exactly(1)
+  }
+}
+
 expect ["1", " 99 ", "0", "100", "1.5", "-1", ""].map(read_places)
   == [1, 99, none, none, none, none, none]

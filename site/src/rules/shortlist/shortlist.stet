@@ -4,8 +4,8 @@ import ../concept { Concept }
 import ../figures { Measure }
 import ../requirements { Requirements, fit }
 import ../standing { in_running, running_is_exact, standings }
-import ./rates { Places }
-import ./totals { Excess, Prices, middle_total }
+import ./rates { CompleteRates, Places }
+import ./totals { Excess, middle_total }
 
 pub table Mark | label: Str {
   shortlisted  | "Shortlisted"
@@ -14,7 +14,7 @@ pub table Mark | label: Str {
 }
 
 // What the concepts are judged by.
-pub data Terms { requirements: Requirements, prices: Prices, places: Places }
+pub data Terms { requirements: Requirements, rates: CompleteRates, places: Places }
 
 pub fn Terms.is_safe(self, concept: Concept) -> Bool {
   claim result == every m: Measure {
@@ -25,7 +25,7 @@ pub fn Terms.is_safe(self, concept: Concept) -> Bool {
 }
 
 pub fn Terms.outranks(self, ours: Concept, theirs: Concept) -> Bool {
-  totals.outranks(ours.figures(), theirs.figures(), @prices)
+  totals.outranks(ours.figures(), theirs.figures(), @rates)
 }
 
 fn Terms.mark(self, concept: Concept, running: [Concept]) -> Mark {
@@ -56,33 +56,33 @@ pub type Shortlist {
   }
   claim every later in 0..@running.size {
     every earlier in 0..later {
-      may_precede(@running[earlier], @running[later], @terms.prices)
+      may_precede(@running[earlier], @running[later], @terms.rates)
     }
   }
 
 // Ids are given out in the order that concepts are added.
-pub spec fn may_precede(first: Concept, second: Concept, prices: Prices) -> Bool {
-  (ours, theirs) = (middle_total(first.figures(), prices), middle_total(second.figures(), prices))
+pub spec fn may_precede(first: Concept, second: Concept, rates: CompleteRates) -> Bool {
+  (ours, theirs) = (middle_total(first.figures(), rates), middle_total(second.figures(), rates))
   ours < theirs or (ours == theirs and first.id <= second.id)
 }
 
-pub fn order_key(concept: Concept, prices: Prices) -> (Int, Int) {
-  (middle_total(concept.figures(), prices), concept.id)
+pub fn order_key(concept: Concept, rates: CompleteRates) -> (Int, Int) {
+  (middle_total(concept.figures(), rates), concept.id)
 }
 
 pub fn Shortlist.of(board: Board) -> Shortlist? {
-  claim (result is none) == (Prices.of(board.rates) is none)
+  claim (result is none) == (CompleteRates.of(board.rates) is none)
   claim if result is some(list) {
     is_permutation(list.running, in_running(standings(board)))
       and list.terms.requirements == board.requirements
-      and list.terms.prices == Prices.of(board.rates)
+      and list.terms.rates == CompleteRates.of(board.rates)
       and list.terms.places == board.places
   }
 
   proof running_is_exact(board)
-  prices = try Prices.of(board.rates)
-  terms = Terms { requirements: board.requirements, prices, places: board.places }
-  running = in_running(standings(board)).sorted_by(it => order_key(it, prices))
+  rates = try CompleteRates.of(board.rates)
+  terms = Terms { requirements: board.requirements, rates, places: board.places }
+  running = in_running(standings(board)).sorted_by(it => order_key(it, rates))
   Shortlist { terms, running, marks: Map.of(running, it => (it.id, terms.mark(it, running))) }
 }
 
@@ -92,9 +92,9 @@ pub fn Shortlist.mark(self, concept: Concept) -> Mark? { @marks.get(concept.id) 
 pub fn Shortlist.excesses(self) -> List<Excess> {
   claim result.size == max(@running.size - 1, 0)
   claim every at, it in result {
-    it == totals.excess(@running[at + 1].figures(), @running[0].figures(), @terms.prices)
+    it == totals.excess(@running[at + 1].figures(), @running[0].figures(), @terms.rates)
   }
 
   first = @running.first() else return []
-  @running[1..].map(it => totals.excess(it.figures(), first.figures(), @terms.prices))
+  @running[1..].map(it => totals.excess(it.figures(), first.figures(), @terms.rates))
 }

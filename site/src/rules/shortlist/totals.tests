@@ -1,7 +1,7 @@
 import ../samples { range, ranges }
 
-fn per_degree(rate: Str) -> Prices {
-  Prices { temperature: range(rate), noise: range("0"), weight: range("0") }
+fn per_degree(rate: Str) -> CompleteRates {
+  CompleteRates { temperature: range(rate), noise: range("0"), weight: range("0") }
 }
 
 test "the same rate applies to both concepts" {
@@ -18,9 +18,14 @@ test "a hundredth of a cent decides, and a tie doesn't" {
 }
 
 test "the largest figures and rates are exact too" {
-  prices = Prices { temperature: range("99999"), noise: range("99999"), weight: range("99999") }
+  rates = CompleteRates {
+    temperature: range("99999"),
+    noise: range("99999"),
+    weight: range("99999"),
+  }
+
   (top, just_under) = (ranges("99999 99999 99999 99999"), ranges("99999 99999 99999 99998.99"))
-  expect outranks(just_under, top, prices)
-  expect middle_total(top, prices) - middle_total(just_under, prices) == 400
-  expect excess(top, ranges("0 0 0 0"), prices).most == 29_999_500_002
+  expect outranks(just_under, top, rates)
+  expect middle_total(top, rates) - middle_total(just_under, rates) == 400
+  expect excess(top, ranges("0 0 0 0"), rates).most == 29_999_500_002
 }
